@@ -1,0 +1,17 @@
+# Notes
+
+## Open questions about the spec
+- **What if a hearing is extended past two hours after it has begun?** The spec wants turns of at most thirty minutes over the whole proceeding. So the rotation is laid out again from the start, and the partner has to be free from the start, even if that time has passed. The ledger never reads the clock.
+- **May a proceeding run past midnight?** We assume not. It lies within one date and ends by 24:00, and a trial is booked a day at a time. Times are those on the courthouse's clock, with no allowance for a change to daylight saving time.
+- **Does an interpreter need time between proceedings?** We assume not. One may start at the minute that another ends, in any room.
+- **May a proceeding of two hours or less have a team?** We assume not. It gets one interpreter, who works all of it.
+
+## Rules that must always hold
+1. No interpreter is in two proceedings at once. Both members of a team are taken for the whole proceeding, and not only for their own turns.
+2. Everyone who is assigned speaks the proceeding's language.
+3. A proceeding of over two hours has exactly two different interpreters.
+4. A team's turns alternate, cover the whole proceeding without gaps or overlaps, and none runs past thirty minutes.
+5. After a crash, the ledger gives exactly the rotations that were printed, and a change is there whole or not at all.
+6. A change to one proceeding never alters another's rotation, and a refused change alters nothing.
+
+## Other rules
