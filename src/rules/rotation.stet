@@ -102,3 +102,24 @@ pub fn Rotation.turns(self) -> List<Turn> {
     })
   }
 }
+
+// An extension ends later, and keeps the start and everyone's place in the team.
+pub fn Rotation.extends(self, earlier: Rotation) -> Bool {
+  keeps_team = match earlier.team {
+    :solo(only) => @team.members()[0] == only
+    :pair(_, _) => @team == earlier.team
+  }
+
+  keeps_team and @span.start == earlier.span.start and @span.end > earlier.span.end
+}
+
+// Extending a team's proceeding doesn't move a turn that was handed out, or give it to someone
+// else.
+pub proof fn extending_keeps_turns(earlier: Rotation, later: Rotation) {
+  require earlier.team is :pair(_, _), later.extends(earlier)
+  claim earlier.turns().size <= later.turns().size
+  claim every at, turn in earlier.turns() {
+    later.turns()[at].interpreter == turn.interpreter
+      and later.turns()[at].span.start == turn.span.start
+  }
+}

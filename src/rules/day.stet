@@ -1,0 +1,62 @@
+// One date's proceedings, in which nobody is in two places at once.
+pub module
+
+import bytes { Bytes }
+import ./name { Name }
+import ./rotation { InterpreterId, Rotation }
+import ./span { Span }
+
+pub data Proceeding { name: Name, room: Name, language: Name, rotation: Rotation }
+
+pub Proceeding is Bytes
+
+// A team member who is between turns still has to stay in the room.
+pub fn Proceeding.occupies(self, interpreter: InterpreterId, span: Span) -> Bool {
+  @rotation.team.has(interpreter) and @rotation.span.overlaps(span)
+}
+
+spec fn are_compatible(one: Rotation, other: Rotation) -> Bool {
+  one.span.end <= other.span.start
+    or other.span.end <= one.span.start
+    or every member in one.team.members() { not other.team.has(member) }
+}
+
+// The proceedings are listed by the keys of their names.
+pub type Day { pub readonly proceedings: Map<Text, Proceeding> }
+  claim every key, proceeding in @proceedings { key == proceeding.name.key }
+
+  // No interpreter is assigned to two proceedings that overlap.
+  claim every a, one in @proceedings {
+    every b, other in @proceedings { a == b or are_compatible(one.rotation, other.rotation) }
+  }
+
+pub fn Day.new() -> Day { Day { proceedings: Map() } }
+
+// Returns a proceeding, other than the one called `except`, that needs the interpreter in `span`.
+pub fn Day.clash(self, interpreter: InterpreterId, span: Span, except: Name) -> read Proceeding? {
+  claim (result is none) == every key, other in @proceedings {
+    key == except.key or not other.occupies(interpreter, span)
+  }
+
+  for key, other in @proceedings {
+    if other.occupies(interpreter, span) and key != except.key { return other }
+  }
+
+  none
+}
+
+// Adds a proceeding, in place of any that has the same name.
+pub fn Day.put(edit self, take proceeding: Proceeding) {
+  proved require every member in proceeding.rotation.team.members() {
+    @clash(member, proceeding.rotation.span, proceeding.name) is none
+  }
+
+  @proceedings.put(proceeding.name.key, proceeding)
+}
+
+pub fn Day.remove(edit self, name: Name) { _ = @proceedings.swap_remove(name.key) }
+
+// Returns the proceedings by their start, and then by name.
+pub fn Day.in_order(self) -> List<Proceeding> {
+  @proceedings.values().sorted_by(each => (each.rotation.span.start, each.name.key[..]))
+}

@@ -1,0 +1,148 @@
+// All that the ledger knows, and the changes that can be made to it.
+pub module
+
+import bytes { Bytes }
+import time { Date }
+import ./day { Day, Proceeding }
+import ./name { Name }
+import ./roster { Roster }
+import ./rotation { InterpreterId, Rotation }
+import ./span { Span }
+
+// A change holds the team that was chosen and not the request for one, so replay chooses nothing.
+pub type Change =
+  | add_interpreter(name: Name, languages: List<Name>)
+  | book(date: Date, proceeding: Proceeding)
+  | extend(date: Date, name: Name, rotation: Rotation)
+  | cancel(date: Date, name: Name)
+
+pub type Refusal =
+  | not_on_roster(InterpreterId)
+  | does_not_speak(interpreter: Name, language: Name)
+  | busy(interpreter: Name, other: Proceeding)
+  | already_booked(date: Date, existing: Proceeding)
+  | not_booked(date: Date, name: Name)
+  | not_an_extension(existing: Proceeding)
+
+const empty_day = Day.new()
+
+pub type Schedule { pub readonly roster: Roster, days: Map<Date, Day> }
+  // Everyone who is assigned speaks the proceeding's language.
+  claim every _, day in @days {
+    every _, proceeding in day.proceedings {
+      every member in proceeding.rotation.team.members() {
+        @roster.speaks(member, proceeding.language)
+      }
+    }
+  }
+
+pub fn Schedule.new() -> Schedule { Schedule { roster: Roster.new(), days: Map() } }
+
+pub fn Schedule.day(self, date: Date) -> read Day { @days.get(date) else empty_day }
+
+pub fn Schedule.find(self, date: Date, name: Name) -> read Proceeding? {
+  @day(date).proceedings.get(name.key)
+}
+
+// Returns the reason that an interpreter can't work the proceeding called `name`, if there is one.
+pub fn Schedule.obstacle(
+  self,
+  id: InterpreterId,
+  date: Date,
+  name: Name,
+  language: Name,
+  span: Span,
+) -> Refusal? {
+  if not 0 <= Int(id) < @roster.interpreters.size { return :not_on_roster(id) }
+  interpreter = @roster.get(id)
+  if not interpreter.speaks(language) { return :does_not_speak(interpreter.name, language) }
+  :busy(interpreter.name, try @day(date).clash(id, span, except: name))
+}
+
+fn Schedule.team_obstacle(
+  self,
+  date: Date,
+  name: Name,
+  language: Name,
+  rotation: Rotation,
+) -> Refusal? {
+  match rotation.team {
+    :solo(only) => @obstacle(only, date, name, language, rotation.span)
+    :pair(first, second) => @obstacle(first, date, name, language, rotation.span)
+      else @obstacle(second, date, name, language, rotation.span)
+  }
+}
+
+// Returns the reason that `apply` would refuse the change, if there is one.
+pub fn Schedule.refusal(self, change: Change) -> Refusal? {
+  match change {
+    :add_interpreter(_, _) => none
+    :book(date, proceeding) => {
+      if @find(date, proceeding.name) is some(existing) { return :already_booked(date, existing) }
+      @team_obstacle(date, proceeding.name, proceeding.language, proceeding.rotation)
+    }
+    :extend(date, name, rotation) => {
+      existing = @find(date, name) else return :not_booked(date, name)
+      if not rotation.extends(existing.rotation) { return :not_an_extension(existing) }
+      @team_obstacle(date, existing.name, existing.language, rotation)
+    }
+    :cancel(date, name) => if @find(date, name) is none { :not_booked(date, name) } else { none }
+  }
+}
+
+spec fn Change.is_about(self, date: Date, name: Name) -> Bool {
+  match self {
+    :add_interpreter(_, _) => false
+    :book(its_date, proceeding) => its_date == date and proceeding.name.key == name.key
+    :extend(its_date, its_name, _) | :cancel(its_date, its_name) =>
+      its_date == date and its_name.key == name.key
+  }
+}
+
+// Every change comes through here, whether it's new or replayed.
+pub fn Schedule.apply(edit self, change: Change) fails Refusal {
+  claim fails == ((old self).refusal(change) is not none)
+  claim if fails { identical(self, old self) }
+
+  // No other proceeding is touched.
+  claim every date: Date, name: Name {
+    change.is_about(date, name) or @find(date, name) == (old self).find(date, name)
+  }
+
+  claim if succeeds and change is :book(date, proceeding) {
+    (old self).find(date, proceeding.name) is none and @find(date, proceeding.name) == proceeding
+  }
+
+  claim if succeeds and change is :extend(date, name, rotation) {
+    (old self).find(date, name) is some(was)
+      and rotation.extends(was.rotation)
+      and @find(date, name) == Proceeding { ..was, rotation }
+  }
+
+  claim if succeeds and change is :cancel(date, name) { @find(date, name) is none }
+
+  if @refusal(change) is some(reason) { fail reason }
+  match change {
+    :add_interpreter(name, languages) => @roster.add(name, languages)
+    :book(date, proceeding) => @days.get_or_insert(date, Day.new()).put(proceeding)
+    :extend(date, name, rotation) => {
+      edit day = @days.get(date) else panic("an unknown proceeding is refused")
+      existing = day.proceedings.get(name.key) else panic("an unknown proceeding is refused")
+      day.put(Proceeding { ..existing, rotation })
+    }
+    :cancel(date, name) => if edit @days.get(date) is some(day) { day.remove(name) }
+  }
+}
+
+// A booking is accepted exactly when its name is unused, and its team speaks the language and is
+// free. So the rules above aren't kept by refusing fair bookings.
+pub proof fn fair_bookings_are_accepted(schedule: Schedule, date: Date, proceeding: Proceeding) {
+  claim (schedule.refusal(:book(date, proceeding)) is none)
+    == (schedule.find(date, proceeding.name) is none
+      and every member in proceeding.rotation.team.members() {
+        schedule.roster.speaks(member, proceeding.language)
+          and every _, other in schedule.day(date).proceedings {
+            not other.occupies(member, proceeding.rotation.span)
+          }
+      })
+}

@@ -1,0 +1,58 @@
+import ./examples {
+  ana, ben, cho, hours, in_spanish, monday, named, rotation_of, small_court, tuesday,
+}
+
+fn with_trial() -> Schedule {
+  var schedule = small_court()
+  schedule.apply(:book(monday, in_spanish("trial", hours(9, 12), [ana, ben])))
+  schedule
+}
+
+test "an interpreter is taken even during their partner's turn" {
+  var schedule = with_trial()
+  anas_turn = Span { start: 545, end: 555 }
+  expect schedule.apply(:book(monday, in_spanish("plea", anas_turn, [ben]))) fails :busy(_, _)
+
+  schedule.apply(:book(tuesday, in_spanish("plea", anas_turn, [ben])))
+  schedule.apply(:book(monday, in_spanish("plea", hours(12, 13), [ben])))
+}
+
+test "both members have to be on the roster, and speak the language" {
+  var schedule = small_court()
+  expect schedule.apply(:book(monday, in_spanish("trial", hours(9, 12), [
+    ana,
+    cho,
+  ]))) fails :does_not_speak(_, _)
+  expect schedule.apply(:book(monday, in_spanish("trial", hours(9, 12), [
+    ana,
+    InterpreterId(3),
+  ]))) fails :not_on_roster(_)
+}
+
+test "a name is used once on a date, until it's canceled" {
+  var schedule = with_trial()
+  again = Change.book(monday, in_spanish("TRIAL", hours(9, 10), [ana]))
+  expect schedule.apply(again) fails :already_booked(_, _)
+  expect schedule.apply(:cancel(tuesday, named("trial"))) fails :not_booked(_, _)
+
+  schedule.apply(:cancel(monday, named("trial")))
+  schedule.apply(again)
+}
+
+test "an extension keeps the start and the team, and stops at the next proceeding" {
+  var schedule = with_trial()
+  schedule.apply(:book(monday, in_spanish("plea", hours(13, 14), [ben])))
+  trial = named("trial")
+  unfit = each(
+    rotation_of(hours(9, 12), [ana, ben]),
+    rotation_of(hours(8, 13), [ana, ben]),
+    rotation_of(hours(9, 13), [ben, ana]),
+  )
+  expect schedule.apply(:extend(monday, trial, unfit)) fails :not_an_extension(_)
+  expect schedule.apply(:extend(monday, trial, rotation_of(hours(9, 14), [ana, ben]))) fails :busy(
+    _, _,
+  )
+
+  schedule.apply(:extend(monday, trial, rotation_of(hours(9, 13), [ana, ben])))
+  expect schedule.find(monday, trial)?.rotation.span == hours(9, 13)
+}
