@@ -15,3 +15,5 @@
 6. A change to one proceeding never alters another's rotation, and a refused change alters nothing.
 
 ## Other rules
+- Unless interpreters are asked for by name, the work goes to the free speakers with the fewest minutes booked on that date. A tie goes to whoever was added first. The first one chosen takes the first turn.
+- Other proceedings are never restaffed to make room, so a request is refused if too few speakers are free as things stand.
