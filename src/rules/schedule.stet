@@ -16,6 +16,8 @@ pub type Change =
   | extend(date: Date, name: Name, rotation: Rotation)
   | cancel(date: Date, name: Name)
 
+pub Change is Bytes { is_saved = true }
+
 pub type Refusal =
   | not_on_roster(InterpreterId)
   | does_not_speak(interpreter: Name, language: Name)
