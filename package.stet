@@ -3,9 +3,13 @@ stet 55 sha384:26ddffcae810c9e652173bd82c143449b901fbec22662ef3d37be99e9c436ea6b
 // The rules use no ports, and can't import the engine or the command.
 folder src/rules restricted
 
-// The engine keeps the files, and can import only the rules.
+// The engine keeps the files, and can't import the command.
 folder src/engine trusted
 
-// All that this program may access. If its code needs more, stet check says what to add.
+// The command reads arguments and words the output.
+folder src/command trusted
+
+// All that this program may access.
 limits src/main.stet
-  may read args
+  may edit $--data, data
+  only src/engine/ may use files

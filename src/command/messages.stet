@@ -1,0 +1,33 @@
+// The reasons that a command gives for failing.
+pub module
+
+import engine/ledger { StorageError }
+import rules/schedule { Refusal }
+import ./sheets { times }
+
+pub fn refusal(reason: Refusal) -> Text {
+  match reason {
+    :not_on_roster(id) => "interpreter number {Int(id)} isn't on the roster"
+    :does_not_speak(interpreter, language) => "{interpreter.text} doesn't speak {language.text}"
+    :busy(interpreter, other) =>
+      "{interpreter.text} is booked for {other.name.text}, {times(other.rotation.span)}"
+    :already_booked(date, existing) =>
+      "{existing.name.text} is already booked on {date}, {times(existing.rotation.span)}"
+    :not_booked(date, name) => "{name.text} isn't booked on {date}"
+    :not_an_extension(existing) =>
+      "{existing.name.text} already runs {times(existing.rotation.span)}, so give a later end"
+  }
+}
+
+pub fn storage_error(problem: StorageError) -> Text {
+  match problem {
+    :no_ledger =>
+      "there's no ledger in that folder: check --data, or add an interpreter to start one"
+    :in_use => "another run is using the ledger, so try again"
+    :damaged(reason) => "the ledger is damaged: {reason}"
+    :cannot_open(reason) => "the ledger can't be opened: {reason}"
+    :not_saved(reason) => "the change wasn't saved: {reason}"
+    :maybe_saved(reason) =>
+      "the change may or may not have been saved, so check before going on: {reason}"
+  }
+}
