@@ -7,6 +7,7 @@ import command/arguments { Arguments }
 import command/messages
 import engine/ledger { StorageError }
 import rules/schedule { Refusal }
+import rules/staffing { StaffingProblem }
 
 // Prints the message on standard error, with any control characters escaped, and returns the code.
 fn report(exit_code: u8, message: Str) -> u8 {
@@ -21,6 +22,7 @@ fn main() -> u8 {
   output = actions.run(folder, options.command) catch e {
     return match e {
       Refusal(reason) => report(1, messages.refusal(reason))
+      StaffingProblem(problem) => report(1, messages.staffing_problem(problem))
       StorageError(problem) => report(3, messages.storage_error(problem))
     }
   }

@@ -40,3 +40,75 @@ test "a mistyped folder isn't taken for an empty ledger" with scenarios {
     expect complaint(3, "--data cuort interpreters").starts_with("there's no ledger")
   })
 }
+
+fn in_court(scene: fn()) {
+  on_machine(() => {
+    _ = output_of("add Ana Spanish")
+    _ = output_of("add Ben Spanish Korean")
+    _ = output_of("add Cho Korean")
+    scene()
+  })
+}
+
+fn booking(name: Str, from: Str, to: Str, language: Str = "Spanish") -> Text {
+  "book 2027-01-11 {name} --from {from} --to {to} --language {language} --room 4B"
+}
+
+test "a long proceeding gets a team, and each interpreter gets a sheet" with scenarios {
+  in_court(() => {
+    _ = output_of(booking("plea", "13:00", "15:00", "Korean") + " --interpreter ben")
+    expect output_of(booking("trial", "09:00", "11:15")) == """
+      Booked trial (Spanish, room 4B) on 2027-01-11, 09:00-11:15
+        09:00-09:30  Ana
+        09:30-10:00  Ben
+        10:00-10:30  Ana
+        10:30-11:00  Ben
+        11:00-11:15  Ana
+
+      """
+    expect output_of("day 2027-01-11") == """
+      Ana, 2027-01-11
+        09:00-11:15  trial (Spanish, room 4B), with Ben
+          turn 09:00-09:30
+          turn 10:00-10:30
+          turn 11:00-11:15
+
+      Ben, 2027-01-11
+        09:00-11:15  trial (Spanish, room 4B), with Ana
+          turn 09:30-10:00
+          turn 10:30-11:00
+        13:00-15:00  plea (Korean, room 4B), alone
+          turn 13:00-15:00
+
+      """
+    expect output_of("day 2027-01-11 --interpreter cho") == "Cho, 2027-01-11\n  nothing is booked\n"
+    expect output_of("day 2027-01-12") == "Nothing is booked on 2027-01-12\n"
+  })
+}
+
+test "a dry run names the team and books nothing" with scenarios {
+  in_court(() => {
+    expect output_of(booking("trial", "09:00", "12:00") + " --dry-run")
+      == "Not saved: Ana and Ben could take trial (Spanish, room 4B) on 2027-01-11, 09:00-12:00\n"
+    expect output_of("day 2027-01-11") == "Nothing is booked on 2027-01-11\n"
+  })
+}
+
+test "a refused booking says why" with scenarios {
+  in_court(() => {
+    _ = output_of(booking("plea", "11:00", "12:00"))
+    trial = booking("trial", "09:00", "12:00")
+    expect complaint(1, trial)
+      == "09:00-12:00 needs 2 interpreters for Spanish, and 1 can be there for all of it"
+    expect complaint(1, "{trial} --interpreter Ana") == "Ana is booked for plea, 11:00-12:00"
+    expect complaint(1, "{trial} --interpreter Cho") == "Cho doesn't speak Spanish"
+    expect complaint(1, "{trial} --interpreter Zed") == "Zed isn't on the roster"
+    expect complaint(1, "{trial} --interpreter Ben --interpreter BEN")
+      == "Ben can't be both members of a team"
+    expect complaint(1, booking("PLEA", "14:00", "15:00"))
+      == "plea is already booked on 2027-01-11, 11:00-12:00"
+    expect complaint(2, booking("trial", "09:00", "09:00")).contains("--to has to be later")
+    expect complaint(2, booking("trial", "2:00", "3:00")).contains("has to be HH:MM")
+    expect complaint(1, "day 2027-01-11 --interpreter Zed") == "Zed isn't on the roster"
+  })
+}

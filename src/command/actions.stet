@@ -1,16 +1,21 @@
 // Carries out each command, and returns what it prints.
 pub module
 
+import time { Date }
 import engine/ledger { Ledger, StorageError }
 import rules/name { Name }
-import rules/schedule { Refusal }
-import ./arguments { Command }
+import rules/schedule { Change, Refusal }
+import rules/span { Span }
+import rules/staffing { Request, StaffingProblem, plan_booking }
+import ./arguments { Book, Command }
 import ./sheets
 
-pub fn run(folder: Path, command: Command) -> Text fails Refusal | StorageError {
+pub fn run(folder: Path, command: Command) -> Text fails Refusal | StaffingProblem | StorageError {
   match command {
     :add(typed, languages) => add(folder, typed.name, languages.map(language => language.name))
     :interpreters => sheets.roster(Ledger.open(folder).schedule.roster)
+    :book(date, typed, options) => book(folder, date, typed.name, options)
+    :day(date, options) => show_day(folder, date, options.interpreter?.name)
   }
 }
 
@@ -18,4 +23,25 @@ fn add(folder: Path, name: Name, languages: [Name]) -> Text {
   ledger = Ledger.open_or_create(folder).hold(:add_interpreter(name, languages)).commit()
   id = ledger.schedule.roster.find(name) else panic("they were just added")
   sheets.interpreter(ledger.schedule.roster.get(id))
+}
+
+fn book(folder: Path, date: Date, name: Name, options: Book) -> Text {
+  span = Span { start: options.from.minute, end: options.to.minute }
+  request = Request { date, name, room: options.room.name, language: options.language.name, span }
+
+  ledger = Ledger.open(folder)
+  proceeding = plan_booking(ledger.schedule, request, options.interpreters.map(typed => typed.name))
+  booking = ledger.hold(:book(date, proceeding))
+  if options.dry_run {
+    return sheets.proposal(booking.cancel().schedule.roster, date, proceeding)
+  }
+
+  "Booked " + sheets.rotation(booking.commit().schedule, date, name)
+}
+
+fn show_day(folder: Path, date: Date, only: Name?) -> Text {
+  ledger = Ledger.open(folder)
+  name = only else return sheets.whole_day(ledger.schedule, date)
+  id = ledger.schedule.roster.find(name) else fail StaffingProblem.unknown_interpreter(name)
+  sheets.one_day(ledger.schedule, date, id)
 }

@@ -3,6 +3,7 @@ pub module
 
 import engine/ledger { StorageError }
 import rules/schedule { Refusal }
+import rules/staffing { StaffingProblem }
 import ./sheets { times }
 
 pub fn refusal(reason: Refusal) -> Text {
@@ -16,6 +17,19 @@ pub fn refusal(reason: Refusal) -> Text {
     :not_booked(date, name) => "{name.text} isn't booked on {date}"
     :not_an_extension(existing) =>
       "{existing.name.text} already runs {times(existing.rotation.span)}, so give a later end"
+  }
+}
+
+pub fn staffing_problem(problem: StaffingProblem) -> Text {
+  match problem {
+    :unknown_interpreter(name) => "{name.text} isn't on the roster"
+    :named_twice(name) => "{name.text} can't be both members of a team"
+    :too_many_named(1) => "a proceeding of two hours or less has only one interpreter"
+    :too_many_named(_) => "a team has only two interpreters"
+    :too_few_free(language, span, needed, free) => {
+      need = needed.with_noun("interpreter", "interpreters")
+      "{times(span)} needs {need} for {language.text}, and {free} can be there for all of it"
+    }
   }
 }
 

@@ -1,5 +1,10 @@
 // The text that the commands print.
+import time { Date }
+import rules/day { Proceeding }
+import rules/name { Name }
 import rules/roster { Interpreter, Roster }
+import rules/rotation { InterpreterId }
+import rules/schedule { Schedule }
 import rules/span { Minute, Span }
 
 pub fn clock_time(minute: Minute) -> Text {
@@ -15,4 +20,64 @@ pub fn interpreter(listed: Interpreter) -> Text {
 
 pub fn roster(listed: Roster) -> Text {
   listed.interpreters.map(each => interpreter(each)).join("")
+}
+
+fn names(listed: Roster, ids: [InterpreterId]) -> Text {
+  ids.map(id => listed.get(id).name.text).join(" and ")
+}
+
+fn title(proceeding: Proceeding) -> Text {
+  "{proceeding.name.text} ({proceeding.language.text}, room {proceeding.room.text})"
+}
+
+fn heading(date: Date, proceeding: Proceeding) -> Text {
+  "{title(proceeding)} on {date}, {times(proceeding.rotation.span)}"
+}
+
+// This leaves out the turns, so that it can't be handed out in place of a saved rotation.
+pub fn proposal(listed: Roster, date: Date, proceeding: Proceeding) -> Text {
+  team = names(listed, proceeding.rotation.team.members())
+  "Not saved: {team} could take {heading(date, proceeding)}\n"
+}
+
+// Lists all the turns of a proceeding that is in the schedule.
+pub fn rotation(schedule: Schedule, date: Date, name: Name) -> Text {
+  proceeding = schedule.find(date, name) else panic("the proceeding is booked")
+  var text = "{heading(date, proceeding)}\n"
+  for turn in proceeding.rotation.turns() {
+    text.add("  {times(turn.span)}  {schedule.roster.get(turn.interpreter).name.text}\n")
+  }
+
+  text
+}
+
+// Returns a sheet for each interpreter who has work, in the roster's order.
+pub fn whole_day(schedule: Schedule, date: Date) -> Text {
+  proceedings = schedule.day(date).in_order()
+  if proceedings.is_empty() { return "Nothing is booked on {date}\n" }
+
+  working = proceedings.flat_map(proceeding => proceeding.rotation.team.members())
+  ids = Set.of(working).keys().sorted_by(id => Int(id))
+  ids.map(id => sheet(schedule.roster, date, proceedings, id)).join("\n")
+}
+
+pub fn one_day(schedule: Schedule, date: Date, id: InterpreterId) -> Text {
+  sheet(schedule.roster, date, schedule.day(date).in_order(), id)
+}
+
+fn sheet(listed: Roster, date: Date, proceedings: [Proceeding], id: InterpreterId) -> Text {
+  var text = "{listed.get(id).name.text}, {date}\n"
+  assigned = proceedings.filter(proceeding => proceeding.rotation.team.has(id))
+  if assigned.is_empty() { text.add("  nothing is booked\n") }
+
+  for proceeding in assigned {
+    partners = proceeding.rotation.team.members().filter(member => member != id)
+    company = if partners.is_empty() { "alone" } else { "with {names(listed, partners)}" }
+    text.add("  {times(proceeding.rotation.span)}  {title(proceeding)}, {company}\n")
+    for turn in proceeding.rotation.turns() {
+      if turn.interpreter == id { text.add("    turn {times(turn.span)}\n") }
+    }
+  }
+
+  text
 }

@@ -1,5 +1,5 @@
-// Turns the coordinator's requests into changes, by choosing the interpreters. Whatever is chosen
-// here, the schedule still refuses a change that would break a rule.
+// Chooses the interpreters for the coordinator's requests. Whatever is chosen here, the schedule
+// still refuses a change that would break a rule.
 pub module
 
 import time { Date }
@@ -19,13 +19,13 @@ pub type StaffingProblem =
   | too_few_free(language: Name, span: Span, needed: Int, free: Int)
 
 // The `wanted` interpreters take the first turns, and any others are chosen.
-pub fn plan_booking(schedule: Schedule, request: Request, wanted: [Name]) -> Change
+pub fn plan_booking(schedule: Schedule, request: Request, wanted: [Name]) -> Proceeding
     fails Refusal | StaffingProblem {
   Request { date, name, room, language, .. } = request
   if schedule.find(date, name) is some(existing) { fail Refusal.already_booked(date, existing) }
 
   rotation = complete_team(schedule, request, [], wanted)
-  :book(date, Proceeding { name, room, language, rotation })
+  Proceeding { name, room, language, rotation }
 }
 
 // The team stays. If the proceeding now needs a second interpreter, that's the one who is `wanted`,
@@ -36,13 +36,14 @@ pub fn plan_extension(
   name: Name,
   end: Minute,
   wanted: [Name],
-) -> Change fails Refusal | StaffingProblem {
+) -> Proceeding fails Refusal | StaffingProblem {
   existing = schedule.find(date, name) else fail Refusal.not_booked(date, name)
   if end <= existing.rotation.span.end { fail Refusal.not_an_extension(existing) }
 
   span = Span { start: existing.rotation.span.start, end }
   request = Request { date, name, room: existing.room, language: existing.language, span }
-  :extend(date, name, complete_team(schedule, request, existing.rotation.team.members(), wanted))
+  rotation = complete_team(schedule, request, existing.rotation.team.members(), wanted)
+  Proceeding { ..existing, rotation }
 }
 
 fn complete_team(

@@ -9,7 +9,7 @@ fn book(edit schedule: Schedule, name: Str, span: Span, wanted: [Str] = []) -> L
     span,
   }
 
-  schedule.apply(plan_booking(schedule, request, wanted.map(each => named(each))))
+  schedule.apply(:book(monday, plan_booking(schedule, request, wanted.map(each => named(each)))))
   members_of(schedule, name)
 }
 
@@ -20,7 +20,8 @@ fn extend(
   wanted: [Str] = [],
 ) -> List<InterpreterId> {
   names = wanted.map(each => named(each))
-  schedule.apply(plan_extension(schedule, monday, named(name), hour * 60, names))
+  extended = plan_extension(schedule, monday, named(name), hour * 60, names)
+  schedule.apply(:extend(monday, named(name), extended.rotation))
   members_of(schedule, name)
 }
 
