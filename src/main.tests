@@ -112,3 +112,57 @@ test "a refused booking says why" with scenarios {
     expect complaint(1, "day 2027-01-11 --interpreter Zed") == "Zed isn't on the roster"
   })
 }
+
+test "extending past two hours brings in a partner, and later extensions keep the turns"
+    with scenarios {
+  in_court(() => {
+    _ = output_of(booking("trial", "09:00", "10:00") + " --interpreter Ben")
+    expect output_of("extend 2027-01-11 trial --to 11:00")
+      == "Extended trial (Spanish, room 4B) on 2027-01-11, 09:00-11:00\n  09:00-11:00  Ben\n"
+    expect output_of("extend 2027-01-11 trial --to 12:00 --dry-run")
+      == "Not saved: Ben and Ana could take trial (Spanish, room 4B) on 2027-01-11, 09:00-12:00\n"
+
+    _ = output_of("add Dee Spanish")
+    expect output_of("extend 2027-01-11 trial --to 11:10 --partner Dee")
+      .ends_with("11:00-11:10  Ben\n")
+    expect output_of("extend 2027-01-11 TRIAL --to 11:40") == """
+      Extended trial (Spanish, room 4B) on 2027-01-11, 09:00-11:40
+        09:00-09:30  Ben
+        09:30-10:00  Dee
+        10:00-10:30  Ben
+        10:30-11:00  Dee
+        11:00-11:30  Ben
+        11:30-11:40  Dee
+
+      """
+  })
+}
+
+test "a refused extension says why, and changes nothing" with scenarios {
+  in_court(() => {
+    _ = output_of(booking("trial", "09:00", "12:00"))
+    _ = output_of(booking("plea", "13:00", "14:00") + " --interpreter Ben")
+    before = output_of("day 2027-01-11")
+
+    expect complaint(1, "extend 2027-01-11 trial --to 13:01")
+      == "Ben is booked for plea, 13:00-14:00"
+    expect complaint(1, "extend 2027-01-11 trial --to 12:00")
+      == "trial already runs 09:00-12:00, so give a later end"
+    expect complaint(1, "extend 2027-01-11 trial --to 12:30 --partner Cho")
+      == "a team has only two interpreters"
+    expect complaint(1, "extend 2027-01-11 plea --to 15:00 --partner Ana")
+      == "a proceeding of two hours or less has only one interpreter"
+    expect complaint(1, "extend 2027-01-12 trial --to 13:00") == "trial isn't booked on 2027-01-12"
+    expect output_of("day 2027-01-11") == before
+  })
+}
+
+test "canceling frees the team" with scenarios {
+  in_court(() => {
+    _ = output_of(booking("trial", "09:00", "12:00"))
+    expect output_of("cancel 2027-01-11 trial")
+      == "Canceled trial (Spanish, room 4B) on 2027-01-11, 09:00-12:00, which frees Ana and Ben\n"
+    expect complaint(1, "cancel 2027-01-11 trial") == "trial isn't booked on 2027-01-11"
+    expect output_of(booking("appeal", "10:00", "24:00")).ends_with("23:30-24:00  Ben\n")
+  })
+}

@@ -6,8 +6,8 @@ import engine/ledger { Ledger, StorageError }
 import rules/name { Name }
 import rules/schedule { Change, Refusal }
 import rules/span { Span }
-import rules/staffing { Request, StaffingProblem, plan_booking }
-import ./arguments { Book, Command }
+import rules/staffing { Request, StaffingProblem, plan_booking, plan_extension }
+import ./arguments { Book, Command, Extend }
 import ./sheets
 
 pub fn run(folder: Path, command: Command) -> Text fails Refusal | StaffingProblem | StorageError {
@@ -15,6 +15,8 @@ pub fn run(folder: Path, command: Command) -> Text fails Refusal | StaffingProbl
     :add(typed, languages) => add(folder, typed.name, languages.map(language => language.name))
     :interpreters => sheets.roster(Ledger.open(folder).schedule.roster)
     :book(date, typed, options) => book(folder, date, typed.name, options)
+    :extend(date, typed, options) => extend(folder, date, typed.name, options)
+    :cancel(date, typed) => cancel(folder, date, typed.name)
     :day(date, options) => show_day(folder, date, options.interpreter?.name)
   }
 }
@@ -37,6 +39,25 @@ fn book(folder: Path, date: Date, name: Name, options: Book) -> Text {
   }
 
   "Booked " + sheets.rotation(booking.commit().schedule, date, name)
+}
+
+fn extend(folder: Path, date: Date, name: Name, options: Extend) -> Text {
+  wanted: List<Name> = if options.partner is some(typed) { [typed.name] } else { [] }
+
+  ledger = Ledger.open(folder)
+  proceeding = plan_extension(ledger.schedule, date, name, options.to.minute, wanted)
+  booking = ledger.hold(:extend(date, name, proceeding.rotation))
+  if options.dry_run {
+    return sheets.proposal(booking.cancel().schedule.roster, date, proceeding)
+  }
+
+  "Extended " + sheets.rotation(booking.commit().schedule, date, name)
+}
+
+fn cancel(folder: Path, date: Date, name: Name) -> Text {
+  ledger = Ledger.open(folder)
+  proceeding = copy ledger.schedule.find(date, name) else fail Refusal.not_booked(date, name)
+  sheets.cancellation(ledger.hold(:cancel(date, name)).commit().schedule.roster, date, proceeding)
 }
 
 fn show_day(folder: Path, date: Date, only: Name?) -> Text {

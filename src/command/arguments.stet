@@ -16,10 +16,12 @@ pub data Arguments {
 pub Arguments is cli.Cli { data as "--data FOLDER", command as "COMMAND" }
 
 pub type Command =
-  | add(name: TypedName, languages: Languages)     // add an interpreter, or give one more languages
-  | interpreters                                   // list the interpreters and their languages
+  | add(name: TypedName, languages: Languages)  // add an interpreter, or give one more languages
+  | interpreters  // list the interpreters and their languages
   | book(date: Date, proceeding: TypedName, Book)  // book a proceeding, and print its turns
-  | day(date: Date, ShowDay)                       // print each interpreter's day, with their turns
+  | extend(date: Date, proceeding: TypedName, Extend)  // give a proceeding a later end
+  | cancel(date: Date, proceeding: TypedName)  // cancel a proceeding
+  | day(date: Date, ShowDay)  // print each interpreter's day, with their turns
 
 pub data Book {
   from: ClockTime,                // when it starts
@@ -37,6 +39,14 @@ pub Book is cli.Cli {
   room as "--room NAME",
   interpreters as "--interpreter NAME"
 }
+
+pub data Extend {
+  to: ClockTime,        // when it now ends
+  partner: TypedName?,  // the second interpreter, if it now needs one
+  dry_run: Bool,        // say who would be assigned, and change nothing
+}
+
+pub Extend is cli.Cli { to as "--to HH:MM", partner as "--partner NAME" }
 
 pub data ShowDay {
   interpreter: TypedName?,  // print only this interpreter's day

@@ -40,6 +40,11 @@ pub fn proposal(listed: Roster, date: Date, proceeding: Proceeding) -> Text {
   "Not saved: {team} could take {heading(date, proceeding)}\n"
 }
 
+pub fn cancellation(listed: Roster, date: Date, proceeding: Proceeding) -> Text {
+  team = names(listed, proceeding.rotation.team.members())
+  "Canceled {heading(date, proceeding)}, which frees {team}\n"
+}
+
 // Lists all the turns of a proceeding that is in the schedule.
 pub fn rotation(schedule: Schedule, date: Date, name: Name) -> Text {
   proceeding = schedule.find(date, name) else panic("the proceeding is booked")
