@@ -1,5 +1,7 @@
 // These tests run the real main on a simulated machine.
-import server/scenarios { CommandResult, run_command }
+import server/scenarios {
+  CommandResult, check_all_or_nothing, check_concurrent, power_loss, run_command, set_disk_fault,
+}
 
 fn on_machine(scene: fn()) { scenarios.run(main, autostart: false, scene) }
 
@@ -164,5 +166,86 @@ test "canceling frees the team" with scenarios {
       == "Canceled trial (Spanish, room 4B) on 2027-01-11, 09:00-12:00, which frees Ana and Ben\n"
     expect complaint(1, "cancel 2027-01-11 trial") == "trial isn't booked on 2027-01-11"
     expect output_of(booking("appeal", "10:00", "24:00")).ends_with("23:30-24:00  Ben\n")
+  })
+}
+
+// Every command, as run on the day that `in_busy_court` sets up.
+table Example | command: Str {
+  add         | "add Eve Spanish"
+  book        | "book 2027-01-11 trial --from 13:00 --to 16:00 --language Spanish --room 1"
+  rival       | "book 2027-01-11 appeal --from 14:00 --to 17:00 --language Spanish --room 2"
+  extend      | "extend 2027-01-11 plea --to 13:30"
+  cancel      | "cancel 2027-01-11 plea"
+  day         | "day 2027-01-11"
+}
+
+const whole_state: List<Text> = ["interpreters", "day 2027-01-11"]
+
+fn in_busy_court(scene: fn()) {
+  in_court(() => {
+    _ = output_of(booking("plea", "09:00", "10:00"))
+    scene()
+  })
+}
+
+// The two bookings and the extension all need the same two interpreters.
+test "two commands at once act as if one ran after the other" with scenarios {
+  first = each(Example.all)
+  second = each(Example.all)
+  in_busy_court(() => check_concurrent(first.command, second.command, reads: whole_state))
+}
+
+test "two runs can start a ledger at once" with scenarios {
+  on_machine(() => check_concurrent("add Ana Spanish", "add Ben Korean", reads: whole_state))
+}
+
+test "whatever fails, a change is there whole or not at all" with scenarios {
+  example = each(Example.all)
+  in_busy_court(() => check_all_or_nothing(example.command, reads: whole_state))
+}
+
+test "whatever fails, a new ledger is there whole or not at all" with scenarios {
+  on_machine(() => check_all_or_nothing("add Ana Spanish", reads: whole_state))
+}
+
+test "no rotation is printed if the disk fails" with scenarios {
+  in_busy_court(() => {
+    set_disk_fault(each(:full, :error, :error_after(1)))
+    _ = complaint(3, Example.book.command)
+  })
+}
+
+// A run that's killed before its sync leaves a record that the next run can read, but that a power
+// cut could still take away.
+test "a sheet that was printed after a crash survives a power cut" with scenarios {
+  example = each(Example.book, Example.extend, Example.cancel)
+  in_busy_court(() => {
+    simulate(() => { _ = run_command(example.command) })
+    handed_out = output_of("day 2027-01-11")
+    power_loss()
+    expect output_of("day 2027-01-11") == handed_out
+  })
+}
+
+test "a rotation that was printed survives, whatever fails next" with scenarios {
+  in_busy_court(() => {
+    printed = simulate(() => {
+      booked = run_command(Example.book.command)
+      _ = run_command(Example.cancel.command)
+      booked.stdout
+    })
+
+    power_loss()
+    if not printed.is_empty() {
+      expect printed.contains("13:00-13:30  Ben\n  13:30-14:00  Ana\n")
+      expect output_of("day 2027-01-11 --interpreter Ben") == """
+        Ben, 2027-01-11
+          13:00-16:00  trial (Spanish, room 1), with Ana
+            turn 13:00-13:30
+            turn 14:00-14:30
+            turn 15:00-15:30
+
+        """
+    }
   })
 }
