@@ -13,3 +13,9 @@ folder src/command trusted
 limits src/main.stet
   may edit $--data, data
   only src/engine/ may use files
+
+// This test writes a long log itself, and runs the built program on it.
+limits test/large.stet
+  may edit data
+  may run $PROGRAM *
+  only test/large, src/engine/ may use files

@@ -25,5 +25,42 @@ expect_exit 0 "$PROGRAM" add 'Ana Ruiz' Spanish
 expect_exit 0 "$PROGRAM" interpreters
 expect_text out 'Ana Ruiz: Spanish'
 
+# Twenty runs compete for the same hour. Each of the three interpreters goes to just one of them.
+expect_exit 0 "$PROGRAM" add Ben Spanish
+expect_exit 0 "$PROGRAM" add Cho Spanish
+for n in $(seq 20); do
+  (
+    code=0
+    "$PROGRAM" book 2027-01-11 "case-$n" --from 09:00 --to 10:00 --language Spanish --room "$n" \
+      > /dev/null 2>&1 || code=$?
+    echo "$code" > "code-$n"
+  ) &
+done
+wait
+[ "$(cat code-* | grep -cx 0)" = 3 ]
+[ "$(cat code-* | grep -cx 1)" = 17 ]
+expect_exit 0 "$PROGRAM" day 2027-01-11
+[ "$(grep -c 'turn 09:00-10:00' out)" = 3 ]
+mv out handed-out
+
+# A write that was torn by a crash is dropped, and the sheets come out the same.
+printf '\n12345 half a rec' >> data/assignments.0
+expect_exit 0 "$PROGRAM" day 2027-01-11
+diff handed-out out
+
+# Damage to an earlier record is reported, and no sheet is printed.
+cp -r data damaged
+printf X | dd of=damaged/assignments.0 bs=1 seek=40 conv=notrunc 2> /dev/null
+expect_exit 3 "$PROGRAM" --data damaged day 2027-01-11
+expect_text err 'the ledger is damaged'
+[ ! -s out ]
+
+# A change that was saved isn't reported as a failure to save.
+if [ -w /dev/full ]; then
+  expect_exit 4 sh -c '"$PROGRAM" add Dee Korean > /dev/full'
+  expect_exit 0 "$PROGRAM" interpreters
+  expect_text out 'Dee: Korean'
+fi
+
 expect_exit 0 "$PROGRAM" --help
 expect_text out usage
