@@ -18,6 +18,11 @@ expect_text() {
   grep -qF -- "$2" "$1" || { echo "expected '$2' in $1, but got: $(cat "$1")"; exit 1; }
 }
 
+# The log moves between two files, so this finds the one that has the records in a folder.
+live_log() {
+  grep -laF 'Ana Ruiz' "$1"/assignments.[01]
+}
+
 expect_exit 3 "$PROGRAM" interpreters
 expect_text err 'no ledger'
 
@@ -44,13 +49,15 @@ expect_exit 0 "$PROGRAM" day 2027-01-11
 mv out handed-out
 
 # A write that was torn by a crash is dropped, and the sheets come out the same.
-printf '\n12345 half a rec' >> data/assignments.0
+printf '\n12345 half a rec' >> "$(live_log data)"
 expect_exit 0 "$PROGRAM" day 2027-01-11
 diff handed-out out
 
 # Damage to an earlier record is reported, and no sheet is printed.
 cp -r data damaged
-printf X | dd of=damaged/assignments.0 bs=1 seek=40 conv=notrunc 2> /dev/null
+log=$(live_log damaged)
+offset=$(grep -aboF 'Ana Ruiz' "$log" | cut -d: -f1)
+printf X | dd of="$log" bs=1 seek="$offset" conv=notrunc 2> /dev/null
 expect_exit 3 "$PROGRAM" --data damaged day 2027-01-11
 expect_text err 'the ledger is damaged'
 [ ! -s out ]
