@@ -1,6 +1,7 @@
 // These tests run the real main on a simulated machine.
 import server/scenarios {
   CommandResult, check_all_or_nothing, check_concurrent, power_loss, run_command, set_disk_fault,
+  write_file,
 }
 
 fn on_machine(scene: fn()) { scenarios.run(main, autostart: false, scene) }
@@ -247,5 +248,43 @@ test "a rotation that was printed survives, whatever fails next" with scenarios 
 
         """
     }
+  })
+}
+
+// See test/kept/README.md.
+const kept_log_0: [u8] = embed "../test/kept/2027-01-07/assignments.0"
+const kept_log_1: [u8] = embed "../test/kept/2027-01-07/assignments.1"
+const kept_sheets: [u8] = embed "../test/kept/2027-01-07/sheets.txt"
+
+fn with_kept_ledger(scene: fn()) {
+  on_machine(() => {
+    write_file("data/assignments.0", kept_log_0)
+    write_file("data/assignments.1", kept_log_1)
+    scene()
+  })
+}
+
+fn expect_kept_sheets() {
+  printed_then = kept_sheets.utf8() else panic("the transcript is text")
+  commands = printed_then.lines().filter_map(line => line.strip_prefix("$ "))
+  expect commands.map(command => "$ {command}\n{output_of(command)}").join("") == printed_then
+}
+
+test "a ledger from an earlier build gives the sheets that were printed then" with scenarios {
+  with_kept_ledger(() => expect_kept_sheets())
+}
+
+test "a ledger from an earlier build knows its names, and takes new changes" with scenarios {
+  with_kept_ledger(() => {
+    expect output_of("add 'JOSE\u{301} RUIZ' PORTUGUÊS") == "José Ruiz: Spanish, Português\n"
+    expect complaint(1, booking("'IN RE MÜLLER'", "18:00", "19:00"))
+      == "In re Müller is already booked on 2027-01-11, 13:00-15:00"
+    expect complaint(1, booking("plea", "11:59", "12:30") + " --interpreter 'jürgen weiss'")
+      == "Jürgen Weiß is booked for CR-1042, 09:00-12:00"
+
+    expect output_of(booking("plea", "12:00", "13:00")).ends_with("12:00-13:00  Ben Okafor\n")
+    _ = output_of("cancel 2027-01-11 plea")
+    power_loss()
+    expect_kept_sheets()
   })
 }
