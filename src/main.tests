@@ -89,6 +89,14 @@ test "a long proceeding gets a team, and each interpreter gets a sheet" with sce
   })
 }
 
+test "two interpreters who are named take their turns in that order" with scenarios {
+  in_court(() => {
+    trial = booking("trial", "09:00", "11:01", "Korean")
+    expect output_of("{trial} --interpreter Cho --interpreter Ben")
+      .contains("09:00-09:30  Cho\n  09:30-10:00  Ben\n")
+  })
+}
+
 test "a dry run names the team and books nothing" with scenarios {
   in_court(() => {
     expect output_of(booking("trial", "09:00", "12:00") + " --dry-run")

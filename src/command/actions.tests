@@ -10,7 +10,14 @@ with Fs, Disk, FileInfo, FileControl = FakeDisk.new()
 // There are few of each, so that steps often collide.
 type Person = ana | ben | cho | dee
 type Language = spanish | korean
-type Case = a | b | c | d
+
+// Two cases share a room, as the languages of one hearing do.
+table Case | room: Str {
+  a        | "1"
+  b        | "1"
+  c        | "2"
+  d        | "3"
+}
 
 table Weekday | date: Date {
   mon         | monday
@@ -28,10 +35,13 @@ table Time | minute: Minute {
   t2400    | 1440
 }
 
+// Three is one more than any team has.
+type Wanted = List<Person> where it.size <= 3
+
 type Step =
-  | add(Person, Language)
-  | book(Weekday, Case, Time, Time, Language, Person?)
-  | extend(Weekday, Case, Time, Person?)
+  | add(Person, Language, Language?)
+  | book(Weekday, Case, Time, Time, Language, Wanted, is_dry_run: Bool)
+  | extend(Weekday, Case, Time, Person?, is_dry_run: Bool)
   | cancel(Weekday, Case)
 
 data Hearing {
@@ -67,8 +77,9 @@ fn Model.can_work(self, person: Person, hearing: Hearing) -> Bool {
     and @minutes_at_work(person, hearing.day, hearing.start, hearing.end) == 0
 }
 
-fn Model.with_hearing(take self, take hearing: Hearing, wanted: Person?) -> Model? {
-  if wanted is some(person) {
+// Returns the hearing with its whole team, or none if it can't have one.
+fn Model.staffed(self, take hearing: Hearing, wanted: [Person]) -> Hearing? {
+  for person in wanted {
     if hearing.team.has(person) { return none }
     hearing.team.push(person)
   }
@@ -81,119 +92,202 @@ fn Model.with_hearing(take self, take hearing: Hearing, wanted: Person?) -> Mode
 
   if hearing.team.size > needed { return none }
   if not hearing.team.all(person => @can_work(person, hearing)) { return none }
-  @hearings.push(hearing)
-  self
+  hearing
 }
 
 fn Model.position(self, day: Weekday, case: Case) -> Int? {
   @hearings.find_where(each => each.day == day and each.case == case)
 }
 
-// Returns none if the step has to be refused.
-fn Model.after(take self, step: Step) -> Model? {
+// Returns what the step prints, or none if it has to be refused.
+fn Model.carry_out(edit self, step: Step) -> Text? {
   match step {
-    :add(person, language) => @skills.push((person, language))
-    :book(day, case, one, other, language, wanted) => {
+    :add(person, language, another) => {
+      @skills.push_unique((person, language))
+      if another is some(second) { @skills.push_unique((person, second)) }
+      @listing(person)
+    }
+    :book(day, case, one, other, language, wanted, is_dry_run) => {
       if @position(day, case) is not none { return none }
       (start, end) = (min(one.minute, other.minute), max(one.minute, other.minute))
-      return @with_hearing(Hearing { day, case, start, end, language, team: [] }, wanted)
+      hearing = try @staffed(Hearing { day, case, start, end, language, team: [] }, wanted)
+      if is_dry_run { return hearing.proposal() }
+      @hearings.push(hearing)
+      "Booked {hearing.rotation()}"
     }
-    :extend(day, case, time, wanted) => {
+    :extend(day, case, time, partner, is_dry_run) => {
+      var rest = copy self
+      earlier = rest.hearings.remove(try @position(day, case))
+      if time.minute <= earlier.end { return none }
+      wanted = Person.all.filter(person => partner == person)
+      hearing = try rest.staffed(Hearing { ..earlier, end: time.minute }, wanted)
+      if is_dry_run { return hearing.proposal() }
+      @hearings = rest.hearings + [hearing]
+      "Extended {hearing.rotation()}"
+    }
+    :cancel(day, case) => {
       hearing = @hearings.remove(try @position(day, case))
-      if time.minute <= hearing.end { return none }
-      return @with_hearing(Hearing { ..hearing, end: time.minute }, wanted)
+      "Canceled {hearing.heading()}, which frees {hearing.team_names()}\n"
     }
-    :cancel(day, case) => _ = @hearings.remove(try @position(day, case))
   }
-
-  self
 }
 
 fn range_text(start: Int, end: Int) -> Text {
   [start, end].map(at => "{(at / 60).zero_pad(2)}:{(at % 60).zero_pad(2)}").join("-")
 }
 
-fn Hearing.lines_for(self, person: Person) -> Text {
-  partner = @team.first_where(member => member != person)
-  company = if partner is some(other) { "with {other.name}" } else { "alone" }
-  var text = "  {range_text(@start, @end)}  {@case.name} ({@language.name}, room 1), {company}\n"
-
-  var working = 0, since = @start
+// Returns who works each turn, and when.
+fn Hearing.turns(self) -> List<(Person, Text)> {
+  var turns = List<(Person, Text)>(), working = 0, since = @start
   for minute in @start + 1..=@end {
     if minute == @end or (@team.size == 2 and minute - since == 30) {
-      if @team[working] == person { text.add("    turn {range_text(since, minute)}\n") }
+      turns.push((@team[working], range_text(since, minute)))
       working = 1 - working
       since = minute
     }
   }
 
+  turns
+}
+
+fn Hearing.title(self) -> Text { "{@case.name} ({@language.name}, room {@case.room})" }
+
+fn Hearing.heading(self) -> Text { "{@title()} on {@day.date}, {range_text(@start, @end)}" }
+
+fn Hearing.team_names(self) -> Text { @team.map(person => person.name).join(" and ") }
+
+fn Hearing.proposal(self) -> Text { "Not saved: {@team_names()} could take {@heading()}\n" }
+
+fn Hearing.rotation(self) -> Text {
+  "{@heading()}\n" + @turns().map(((person, when)) => "  {when}  {person.name}\n").join("")
+}
+
+fn Hearing.lines_for(self, person: Person) -> Text {
+  partner = @team.first_where(member => member != person)
+  company = if partner is some(other) { "with {other.name}" } else { "alone" }
+  var text = "  {range_text(@start, @end)}  {@title()}, {company}\n"
+  for (working, when) in @turns() {
+    if working == person { text.add("    turn {when}\n") }
+  }
+
   text
 }
 
-fn Model.sheets(self, day: Weekday) -> Text {
-  var pages = List<Text>()
-  for person in @people() {
-    work = @hearings.filter(each => each.day == day and each.team.has(person))
-    lines = work.sorted_by(each => each.start).map(each => each.lines_for(person)).join("")
-    if not work.is_empty() { pages.push("{person.name}, {day.date}\n{lines}") }
-  }
+fn Model.listing(self, person: Person) -> Text {
+  languages = @skills.filter(skill => skill.0 == person).map(skill => skill.1.name)
+  "{person.name}: {languages.join(", ")}\n"
+}
 
+fn Model.work(self, person: Person, day: Weekday) -> List<Hearing> {
+  @hearings.filter(each => each.day == day and each.team.has(person)).sorted_by(each => each.start)
+}
+
+// Returns none for someone who isn't on the roster.
+fn Model.sheet(self, person: Person, day: Weekday) -> Text? {
+  if not @people().has(person) { return none }
+  lines = @work(person, day).map(each => each.lines_for(person)).join("")
+  "{person.name}, {day.date}\n" + if lines.is_empty() { "  nothing is booked\n" } else { lines }
+}
+
+fn Model.sheets(self, day: Weekday) -> Text {
+  working = @people().filter(person => not @work(person, day).is_empty())
+  pages = working.filter_map(person => @sheet(person, day))
   if pages.is_empty() { "Nothing is booked on {day.date}\n" } else { pages.join("\n") }
 }
 
 fn typed(text: Str) -> TypedName { TypedName { name: named(text) } }
 
+// For a name that's only looked up, and so has to be printed as it was first typed.
+fn shouted(text: Str) -> TypedName { typed(text.upper_ascii()) }
+
 fn command_for(step: Step) -> Command {
   match step {
-    :add(person, language) => :add(typed(person.name), [typed(language.name)])
-    :book(day, case, one, other, language, wanted) => :book(day.date, typed(case.name), Book {
-      from: ClockTime { minute: min(one.minute, other.minute) },
-      to: ClockTime { minute: max(one.minute, other.minute) },
-      language: typed(language.name),
-      room: typed("1"),
-      interpreters: if wanted is some(person) { [typed(person.name)] } else { [] },
-      dry_run: false,
-    })
-    :extend(day, case, time, wanted) => :extend(day.date, typed(case.name), Extend {
+    :add(person, language, none) => :add(typed(person.name), [typed(language.name)])
+    :add(person, language, some(another)) =>
+      :add(typed(person.name), [typed(language.name), typed(another.name)])
+    :book(day, case, one, other, language, wanted, dry_run) => :book(
+      day.date,
+      typed(case.name),
+      Book {
+        from: ClockTime { minute: min(one.minute, other.minute) },
+        to: ClockTime { minute: max(one.minute, other.minute) },
+        language: typed(language.name),
+        room: typed(case.room),
+        interpreters: wanted.map(person => shouted(person.name)),
+        dry_run,
+      },
+    )
+    :extend(day, case, time, partner, dry_run) => :extend(day.date, shouted(case.name), Extend {
       to: ClockTime { minute: time.minute },
-      partner: wanted.map(person => typed(person.name)),
-      dry_run: false,
+      partner: partner.map(person => shouted(person.name)),
+      dry_run,
     })
-    :cancel(day, case) => :cancel(day.date, typed(case.name))
+    :cancel(day, case) => :cancel(day.date, shouted(case.name))
   }
 }
 
-fn is_accepted(step: Step) -> Bool {
-  _ = run("court", command_for(step)) catch e {
+// Returns none if the command is refused.
+fn output_of(command: Command) -> Text? {
+  run("court", command) catch e {
     match e {
-      Refusal(_) | StaffingProblem(_) => return false
+      Refusal(_) | StaffingProblem(_) => return none
       StorageError(problem) => fail problem
     }
   }
-
-  true
 }
 
-test "the commands agree with a model" (steps: List<Step>) {
+fn expect_same_sheets(model: Model) {
+  expect output_of(:interpreters) == model.people().map(person => model.listing(person)).join("")
+  for day in Weekday.all {
+    expect output_of(:day(day.date, ShowDay { interpreter: none })) == model.sheets(day)
+    for person in Person.all {
+      expect output_of(:day(day.date, ShowDay { interpreter: shouted(person.name) }))
+        == model.sheet(person, day)
+    }
+  }
+}
+
+fn compare(edit model: Model, step: Step) {
+  // The command line refuses an empty span before it gets this far.
+  if step is :book(_, _, one, other, _, _, _) and one == other { return }
+
+  expect output_of(command_for(step)) == model.carry_out(step)
+  expect_same_sheets(model)
+}
+
+fn opened_court() -> Model {
   opening: List<Step> = [
-    :add(:ben, :spanish),
-    :add(:ana, :spanish),
-    :add(:ana, :korean),
-    :add(:cho, :korean),
-    :book(:mon, :a, :t0900, :t0945, :spanish, none),
-    :book(:tue, :b, :t0945, :t1200, :korean, none),
+    :add(:ben, :spanish, none),
+    :add(:ana, :spanish, none),
+    :add(:ana, :korean, none),
+    :add(:cho, :korean, none),
+    :book(:mon, :a, :t0900, :t0945, :spanish, [], false),
+    :book(:tue, :b, :t0945, :t1200, :korean, [], false),
   ]
 
   var model = Model {}
-  for step in opening + steps {
-    // The command line refuses an empty span before it gets this far.
-    if step is :book(_, _, one, other, _, _) and one == other { continue }
+  for step in opening { compare(edit model, step) }
+  model
+}
 
-    next = model.after(step)
-    expect is_accepted(step) == (next is not none)
-    model = next else model
-    for day in Weekday.all {
-      expect run("court", :day(day.date, ShowDay { interpreter: none })) == model.sheets(day)
-    }
+test "the commands agree with a model" (steps: List<Step>) {
+  var model = opened_court()
+  for step in steps { compare(edit model, step) }
+}
+
+// Random steps seldom name a team that can work, so this tries every pair, and each partner.
+test "every team that can be asked for agrees with the model" {
+  var model = opened_court()
+  compare(edit model, :add(:dee, :spanish, none))
+
+  (first, second) = (each(Person.all), each(Person.all))
+  start = each(Time.t0900, Time.t0945)
+  for is_dry_run in [true, false] {
+    compare(edit model, :book(:mon, :c, start, :t1200, :spanish, [first, second], is_dry_run))
+  }
+
+  compare(edit model, :cancel(:mon, :c))
+  for is_dry_run in [true, false] {
+    compare(edit model, :extend(:mon, :a, :t1101, second, is_dry_run))
   }
 }
