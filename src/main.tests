@@ -29,6 +29,20 @@ test "interpreters are added, and can learn more languages" with scenarios {
   })
 }
 
+// Text that's pasted from a web page or a PDF often has these.
+test "an invisible character doesn't put someone on the roster twice" with scenarios {
+  pasted = each("Ana Ruiz\u{200b}", "\u{feff}Ana Ruiz", "Ana Ru\u{ad}iz", "Ana \u{2060} Ruiz")
+  (first, second) = each((pasted, "ana ruiz"), ("ana ruiz", pasted))
+  on_machine(() => {
+    _ = output_of("add '{first}' Spanish")
+    expect output_of("add '{second}' Korean") == "{first}: Spanish, Korean\n"
+    expect output_of("interpreters") == "{first}: Spanish, Korean\n"
+
+    _ = output_of(booking("plea", "09:00", "10:00") + " --interpreter '{second}'")
+    expect complaint(1, booking("bail", "09:00", "10:00", "Korean")).contains("0 can be there")
+  })
+}
+
 test "an interpreter needs a name and a language" with scenarios {
   on_machine(() => {
     expect complaint(2, "add Ana").contains("too few arguments")

@@ -21,10 +21,12 @@ pub fn run(folder: Path, command: Command) -> Text fails Refusal | StaffingProbl
   }
 }
 
-fn add(folder: Path, name: Name, languages: [Name]) -> Text {
-  ledger = Ledger.open_or_create(folder).hold(:add_interpreter(name, languages)).commit()
-  id = ledger.schedule.roster.find(name) else panic("they were just added")
-  sheets.interpreter(ledger.schedule.roster.get(id))
+fn add(folder: Path, typed: Name, languages: [Name]) -> Text {
+  ledger = Ledger.open_or_create(folder)
+  name = ledger.schedule.roster.as_listed(typed)
+  saved = ledger.hold(:add_interpreter(name, languages)).commit()
+  id = saved.schedule.roster.find(name) else panic("they were just added")
+  sheets.interpreter(saved.schedule.roster.get(id))
 }
 
 fn book(folder: Path, date: Date, name: Name, options: Book) -> Text {

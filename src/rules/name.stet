@@ -23,6 +23,19 @@ pub fn Name.of(typed: Str) -> Name? {
   Name { key: unicode.name_key(text), text }
 }
 
+// Returns true if the names are the same once any invisible characters are left out. The key keeps
+// those, since the keys in earlier ledgers do.
+pub fn Name.looks_like(self, other: Name) -> Bool { @visible_key() == other.visible_key() }
+
+fn Name.visible_key(self) -> Text {
+  var visible = ""
+  for char in @text.chars {
+    if not unicode.is_default_ignorable(char) { visible.push_char(char) }
+  }
+
+  unicode.name_key(unicode.words(visible).join(" "))
+}
+
 test "case, spacing and the way that an accent was typed don't matter" {
   expect Name.of("  José \u{a0} Ruiz ")?.text == "José Ruiz"
   expect Name.of("JOSE\u{301}  RUIZ")?.key == Name.of("José Ruiz")?.key

@@ -19,8 +19,17 @@ pub type Roster { pub readonly interpreters: List<Interpreter> }
 
 pub fn Roster.new() -> Roster { Roster { interpreters: [] } }
 
+// Finds the person whom a typed name means. An exact match comes first, because an earlier ledger
+// may list two names that look the same.
 pub fn Roster.find(self, name: Name) -> InterpreterId? {
-  InterpreterId(try @interpreters.find_where(interpreter => interpreter.name.key == name.key))
+  at = @interpreters.find_where(interpreter => interpreter.name.key == name.key)
+    else @interpreters.find_where(interpreter => interpreter.name.looks_like(name))
+  InterpreterId(try at)
+}
+
+// Returns the roster's spelling of a name, or the name itself if it's new.
+pub fn Roster.as_listed(self, name: Name) -> Name {
+  if @find(name) is some(id) { @get(id).name } else { name }
 }
 
 // The id has to come from this roster.
@@ -31,7 +40,8 @@ pub fn Roster.speaks(self, id: InterpreterId, language: Name) -> Bool {
   0 <= Int(id) < @interpreters.size and @interpreters[Int(id)].speaks(language)
 }
 
-// Adds an interpreter, or adds languages to one who is already listed.
+// Adds an interpreter, or adds languages to one who is already listed. This goes by the key alone,
+// so that replay gives everyone the place that they had.
 pub fn Roster.add(edit self, name: Name, languages: [Name]) {
   // Nobody loses a language.
   claim every id: InterpreterId, language: Name {

@@ -12,6 +12,18 @@ test "adding someone again gives them more languages" {
   expect roster.speaks(ana, named("portuguese")) and not roster.speaks(ana, named("French"))
 }
 
+test "two names that look the same in an earlier ledger keep their places" {
+  var roster = Roster.new()
+  roster.add(named("Ana"), [named("Spanish")])
+  roster.add(named("Ana\u{200b}"), [named("French")])
+  roster.add(named("Ben"), [named("French")])
+
+  expect roster.find(named("Ana")) == InterpreterId(0)
+  expect roster.find(named("Ana\u{200b}")) == InterpreterId(1)
+  expect roster.find(named("Ben")) == InterpreterId(2)
+  expect roster.find(named("Bén")) is none
+}
+
 test "a stranger isn't found, and speaks nothing" {
   expect Roster.new().find(named("Ana")) is none
   expect not Roster.new().speaks(InterpreterId(0), named("Spanish"))
