@@ -22,6 +22,19 @@ pub fn Roster.new() -> Roster { Roster { interpreters: [] } }
 // Finds the person whom a typed name means. An exact match comes first, because an earlier ledger
 // may list two names that look the same.
 pub fn Roster.find(self, name: Name) -> InterpreterId? {
+  claim if result is some(id) {
+    0 <= Int(id) < @interpreters.size
+      and (@get(id).name.key == name.key or @get(id).name.looks_like(name))
+  }
+
+  claim every at, listed in @interpreters {
+    if listed.name.key == name.key { result == InterpreterId(at) }
+  }
+
+  claim if result is none {
+    every listed in @interpreters { not listed.name.looks_like(name) }
+  }
+
   at = @interpreters.find_where(interpreter => interpreter.name.key == name.key)
     else @interpreters.find_where(interpreter => interpreter.name.looks_like(name))
   InterpreterId(try at)
@@ -40,9 +53,36 @@ pub fn Roster.speaks(self, id: InterpreterId, language: Name) -> Bool {
   0 <= Int(id) < @interpreters.size and @interpreters[Int(id)].speaks(language)
 }
 
+// A rotation names people by their places, so this is all that may ever happen to a roster.
+pub spec fn Roster.is_after_adding(self, earlier: Roster, name: Name, languages: [Name]) -> Bool {
+  size = earlier.interpreters.size
+  is_listed = any listed in earlier.interpreters { listed.name.key == name.key }
+
+  only_newcomer_is_added = if is_listed {
+    @interpreters.size == size
+  } else {
+    @interpreters.size == size + 1 and @interpreters[size].name == name
+  }
+
+  only_newcomer_is_added
+    // Every place keeps its name.
+    and (every at, listed in earlier.interpreters { @interpreters[at].name == listed.name })
+    // Everyone speaks just what they spoke before, and what they were given now.
+    and every at, listed in @interpreters {
+      every language: Name {
+        spoke = at < size and earlier.interpreters[at].speaks(language)
+        is_given = listed.name.key == name.key
+          and any each in languages { each.key == language.key }
+        listed.speaks(language) == (spoke or is_given)
+      }
+    }
+}
+
 // Adds an interpreter, or adds languages to one who is already listed. This goes by the key alone,
 // so that replay gives everyone the place that they had.
 pub fn Roster.add(edit self, name: Name, languages: [Name]) {
+  claim @is_after_adding(old self, name, languages)
+
   // Nobody loses a language.
   claim every id: InterpreterId, language: Name {
     if (old self).speaks(id, language) { @speaks(id, language) }

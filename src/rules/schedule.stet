@@ -106,6 +106,13 @@ pub fn Schedule.apply(edit self, change: Change) fails Refusal {
   claim fails == ((old self).refusal(change) is not none)
   claim if fails { identical(self, old self) }
 
+  // Only adding an interpreter changes the roster.
+  claim if change is :add_interpreter(name, languages) {
+    succeeds and @roster.is_after_adding(old @roster, name, languages)
+  } else {
+    identical(@roster, old @roster)
+  }
+
   // No other proceeding is touched.
   claim every date: Date, name: Name {
     change.is_about(date, name) or @find(date, name) == (old self).find(date, name)
