@@ -58,5 +58,11 @@ pub fn Day.remove(edit self, name: Name) { _ = @proceedings.swap_remove(name.key
 
 // Returns the proceedings by their start, and then by name.
 pub fn Day.in_order(self) -> List<Proceeding> {
+  // The sheets are made from this list, so it has each proceeding once.
+  claim is_permutation(result, @proceedings.values())
+  claim every at in 1..result.size {
+    result[at - 1].rotation.span.start <= result[at].rotation.span.start
+  }
+
   @proceedings.values().sorted_by(each => (each.rotation.span.start, each.name.key[..]))
 }

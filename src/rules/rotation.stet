@@ -105,6 +105,11 @@ pub fn Rotation.turns(self) -> List<Turn> {
 
 // An extension ends later, and keeps the start and everyone's place in the team.
 pub fn Rotation.extends(self, earlier: Rotation) -> Bool {
+  claim result
+    == (@span.start == earlier.span.start
+      and @span.end > earlier.span.end
+      and earlier.team.members().is_prefix_of(@team.members()))
+
   keeps_team = match earlier.team {
     :solo(only) => @team.members()[0] == only
     :pair(_, _) => @team == earlier.team

@@ -46,6 +46,24 @@ pub fn Schedule.find(self, date: Date, name: Name) -> read Proceeding? {
   @day(date).proceedings.get(name.key)
 }
 
+// The interpreter speaks the language, and no proceeding but the one called `name` needs them at
+// any time in the span.
+pub spec fn Schedule.can_work(
+  self,
+  id: InterpreterId,
+  date: Date,
+  name: Name,
+  language: Name,
+  span: Span,
+) -> Bool {
+  @roster.speaks(id, language) and every key, other in @day(date).proceedings {
+    key == name.key
+      or not other.rotation.team.members().has(id)
+      or other.rotation.span.end <= span.start
+      or span.end <= other.rotation.span.start
+  }
+}
+
 // Returns the reason that an interpreter can't work the proceeding called `name`, if there is one.
 pub fn Schedule.obstacle(
   self,
@@ -55,6 +73,8 @@ pub fn Schedule.obstacle(
   language: Name,
   span: Span,
 ) -> Refusal? {
+  claim (result is none) == @can_work(id, date, name, language, span)
+
   if not 0 <= Int(id) < @roster.interpreters.size { return :not_on_roster(id) }
   interpreter = @roster.get(id)
   if not interpreter.speaks(language) { return :does_not_speak(interpreter.name, language) }
@@ -154,4 +174,43 @@ pub proof fn fair_bookings_are_accepted(schedule: Schedule, date: Date, proceedi
             not other.occupies(member, proceeding.rotation.span)
           }
       })
+}
+
+// An extension is accepted exactly when it only moves the end later, and its team can work all of
+// it.
+pub proof fn fair_extensions_are_accepted(
+  schedule: Schedule,
+  date: Date,
+  name: Name,
+  rotation: Rotation,
+) {
+  claim (schedule.refusal(:extend(date, name, rotation)) is none)
+    == (schedule.find(date, name) is some(was)
+      and rotation.extends(was.rotation)
+      and every member in rotation.team.members() {
+        schedule.can_work(member, date, name, was.language, rotation.span)
+      })
+}
+
+pub proof fn whatever_is_booked_can_be_canceled(schedule: Schedule, date: Date, name: Name) {
+  claim (schedule.refusal(:cancel(date, name)) is none) == (schedule.find(date, name) is not none)
+}
+
+// This states the harm minute by minute, with none of the code's tests for an overlap.
+pub proof fn nobody_is_in_two_places(
+  schedule: Schedule,
+  date: Date,
+  minute: Int,
+  id: InterpreterId,
+) {
+  claim every a, one in schedule.day(date).proceedings {
+    every b, other in schedule.day(date).proceedings {
+      if one.rotation.span.covers(minute)
+          and other.rotation.span.covers(minute)
+          and one.rotation.team.members().has(id)
+          and other.rotation.team.members().has(id) {
+        a == b
+      }
+    }
+  }
 }
