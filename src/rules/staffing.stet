@@ -5,6 +5,7 @@ pub module
 import time { Date }
 import ./day { Day, Proceeding }
 import ./name { Name }
+import ./roster { Roster }
 import ./rotation { InterpreterId, Rotation, team_size }
 import ./schedule { Change, Refusal, Schedule }
 import ./span { Minute, Span }
@@ -18,14 +19,65 @@ pub type StaffingProblem =
   | too_many_named(needed: Int)
   | too_few_free(language: Name, span: Span, needed: Int, free: Int)
 
+pub spec fn can_take(schedule: Schedule, request: Request, id: InterpreterId) -> Bool {
+  schedule.can_work(id, request.date, request.name, request.language, request.span)
+}
+
+// The team begins with the members who are kept, and then those who were asked for, in that order.
+pub spec fn starts_with(
+  roster: Roster,
+  team: [InterpreterId],
+  kept: [InterpreterId],
+  wanted: [Name],
+) -> Bool {
+  kept.size + wanted.size <= team.size
+    and kept.is_prefix_of(team)
+    and every at, name in wanted { roster.find(name) == team[kept.size + at] }
+}
+
+// The rules allow this rotation for the request, and it has the people who were asked for.
+pub spec fn fits(
+  schedule: Schedule,
+  request: Request,
+  kept: [InterpreterId],
+  wanted: [Name],
+  rotation: Rotation,
+) -> Bool {
+  rotation.span == request.span
+    and starts_with(schedule.roster, rotation.team.members(), kept, wanted)
+    and every member in rotation.team.members() { can_take(schedule, request, member) }
+}
+
 // The `wanted` interpreters take the first turns, and any others are chosen.
 pub fn plan_booking(schedule: Schedule, request: Request, wanted: [Name]) -> Proceeding
     fails Refusal | StaffingProblem {
+  claim never panics
+  claim if succeeds {
+    result.name == request.name
+      and result.room == request.room
+      and result.language == request.language
+      and fits(schedule, request, [], wanted, result.rotation)
+      and schedule.refusal(:book(request.date, result)) is none
+  }
+
+  // It's only refused if the name is taken, or no team at all would do.
+  claim if fails {
+    schedule.find(request.date, request.name) is not none
+      or every rotation: Rotation { not fits(schedule, request, [], wanted, rotation) }
+  }
+
   Request { date, name, room, language, .. } = request
   if schedule.find(date, name) is some(existing) { fail Refusal.already_booked(date, existing) }
 
   rotation = complete_team(schedule, request, [], wanted)
   Proceeding { name, room, language, rotation }
+}
+
+pub spec fn extension(date: Date, was: Proceeding, end: Minute) -> Request {
+  require end > was.rotation.span.end
+
+  span = Span { start: was.rotation.span.start, end }
+  Request { date, name: was.name, room: was.room, language: was.language, span }
 }
 
 // The team stays. If the proceeding now needs a second interpreter, that's the one who is `wanted`,
@@ -37,6 +89,28 @@ pub fn plan_extension(
   end: Minute,
   wanted: [Name],
 ) -> Proceeding fails Refusal | StaffingProblem {
+  claim never panics
+  claim if succeeds {
+    schedule.find(date, name) is some(was)
+      and end > was.rotation.span.end
+      and result == Proceeding { ..was, rotation: result.rotation }
+      and fits(
+        schedule,
+        extension(date, was, end),
+        was.rotation.team.members(),
+        wanted,
+        result.rotation,
+      )
+      and schedule.refusal(:extend(date, name, result.rotation)) is none
+  }
+
+  // A later end for a proceeding that's booked is only refused if no team at all would do.
+  claim if fails and schedule.find(date, name) is some(was) and end > was.rotation.span.end {
+    every rotation: Rotation {
+      not fits(schedule, extension(date, was, end), was.rotation.team.members(), wanted, rotation)
+    }
+  }
+
   existing = schedule.find(date, name) else fail Refusal.not_booked(date, name)
   if end <= existing.rotation.span.end { fail Refusal.not_an_extension(existing) }
 
@@ -52,7 +126,16 @@ fn complete_team(
   take members: List<InterpreterId>,
   wanted: [Name],
 ) -> Rotation {
+  proved require members.all_distinct(id => id)
+  claim never panics
+  claim if succeeds { fits(schedule, request, old members, wanted, result) }
+  claim if fails {
+    every rotation: Rotation { not fits(schedule, request, old members, wanted, rotation) }
+  }
+
   for name in wanted {
+    invariant members.all_distinct(id => id)
+
     id = schedule.roster.find(name) else fail StaffingProblem.unknown_interpreter(name)
     if members.has(id) {
       fail StaffingProblem.named_twice(schedule.roster.get(id).name)
@@ -75,6 +158,8 @@ fn complete_team(
   // The sort is stable, so a tie goes to whoever joined the roster first.
   day = schedule.day(request.date)
   others = available.filter(id => not members.has(id)).sorted_by(id => booked_minutes(day, id))
+  prove every id in others { not members.has(id) }
+  prove others.all_distinct(id => id)
   members.extend(others[..needed - members.size])
   Rotation.of(request.span, members) else panic("the members are different, and as many as needed")
 }
@@ -84,6 +169,11 @@ fn obstacle(schedule: Schedule, request: Request, id: InterpreterId) -> Refusal?
 }
 
 fn available_interpreters(schedule: Schedule, request: Request) -> List<InterpreterId> {
+  claim every id: InterpreterId { result.has(id) == can_take(schedule, request, id) }
+  claim every a in 0..result.size {
+    every b in 0..a { Int(result[b]) < Int(result[a]) }
+  }
+
   everyone = List.filled_by(schedule.roster.interpreters.size, at => InterpreterId(at))
   everyone.filter(id => obstacle(schedule, request, id) is none)
 }
