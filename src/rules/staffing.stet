@@ -48,6 +48,35 @@ pub spec fn fits(
     and every member in rotation.team.members() { can_take(schedule, request, member) }
 }
 
+pub spec fn workload(day: Day, id: InterpreterId) -> Int {
+  day.proceedings.values().sum(each => {
+    if each.rotation.team.members().has(id) {
+      each.rotation.span.end - each.rotation.span.start
+    } else {
+      0
+    }
+  })
+}
+
+// Each member after the first `given` has less work that day than anyone who was passed over, or as
+// much and an earlier place on the roster.
+pub spec fn is_fair(
+  schedule: Schedule,
+  request: Request,
+  given: Int,
+  team: [InterpreterId],
+) -> Bool {
+  day = schedule.day(request.date)
+  every at, chosen in team {
+    every other: InterpreterId {
+      if at >= given and can_take(schedule, request, other) and not team[..at + 1].has(other) {
+        workload(day, chosen) < workload(day, other)
+          or (workload(day, chosen) == workload(day, other) and Int(chosen) < Int(other))
+      }
+    }
+  }
+}
+
 // The `wanted` interpreters take the first turns, and any others are chosen.
 pub fn plan_booking(schedule: Schedule, request: Request, wanted: [Name]) -> Proceeding
     fails Refusal | StaffingProblem {
@@ -58,6 +87,10 @@ pub fn plan_booking(schedule: Schedule, request: Request, wanted: [Name]) -> Pro
       and result.language == request.language
       and fits(schedule, request, [], wanted, result.rotation)
       and schedule.refusal(:book(request.date, result)) is none
+  }
+
+  claim if succeeds {
+    is_fair(schedule, request, wanted.size, result.rotation.team.members())
   }
 
   // It's only refused if the name is taken, or no team at all would do.
@@ -104,6 +137,11 @@ pub fn plan_extension(
       and schedule.refusal(:extend(date, name, result.rotation)) is none
   }
 
+  claim if succeeds and schedule.find(date, name) is some(was) and end > was.rotation.span.end {
+    given = was.rotation.team.members().size + wanted.size
+    is_fair(schedule, extension(date, was, end), given, result.rotation.team.members())
+  }
+
   // A later end for a proceeding that's booked is only refused if no team at all would do.
   claim if fails and schedule.find(date, name) is some(was) and end > was.rotation.span.end {
     every rotation: Rotation {
@@ -129,6 +167,10 @@ fn complete_team(
   proved require members.all_distinct(id => id)
   claim never panics
   claim if succeeds { fits(schedule, request, old members, wanted, result) }
+  claim if succeeds {
+    is_fair(schedule, request, (old members).size + wanted.size, result.team.members())
+  }
+
   claim if fails {
     every rotation: Rotation { not fits(schedule, request, old members, wanted, rotation) }
   }
@@ -179,6 +221,8 @@ fn available_interpreters(schedule: Schedule, request: Request) -> List<Interpre
 }
 
 fn booked_minutes(day: Day, id: InterpreterId) -> Int {
+  claim result == workload(day, id)
+
   var minutes = 0
   for _, proceeding in day.proceedings {
     if proceeding.rotation.team.has(id) { minutes += proceeding.rotation.span.minutes() }
