@@ -13,7 +13,7 @@ import ./sheets
 pub fn run(folder: Path, command: Command) -> Text fails Refusal | StaffingProblem | StorageError {
   match command {
     :add(typed, languages) => add(folder, typed.name, languages.map(language => language.name))
-    :interpreters => sheets.roster(Ledger.open(folder).schedule.roster)
+    :interpreters => sheets.roster(Ledger.open(folder).schedule().roster)
     :book(date, typed, options) => book(folder, date, typed.name, options)
     :extend(date, typed, options) => extend(folder, date, typed.name, options)
     :cancel(date, typed) => cancel(folder, date, typed.name)
@@ -23,10 +23,10 @@ pub fn run(folder: Path, command: Command) -> Text fails Refusal | StaffingProbl
 
 fn add(folder: Path, typed: Name, languages: [Name]) -> Text {
   ledger = Ledger.open_or_create(folder)
-  name = ledger.schedule.roster.as_listed(typed)
+  name = ledger.schedule().roster.as_listed(typed)
   saved = ledger.hold(:add_interpreter(name, languages)).commit()
-  id = saved.schedule.roster.find(name) else panic("they were just added")
-  sheets.interpreter(saved.schedule.roster.get(id))
+  id = saved.schedule().roster.find(name) else panic("they were just added")
+  sheets.interpreter(saved.schedule().roster.get(id))
 }
 
 fn book(folder: Path, date: Date, name: Name, options: Book) -> Text {
@@ -34,37 +34,38 @@ fn book(folder: Path, date: Date, name: Name, options: Book) -> Text {
   request = Request { date, name, room: options.room.name, language: options.language.name, span }
 
   ledger = Ledger.open(folder)
-  proceeding = plan_booking(ledger.schedule, request, options.interpreters.map(typed => typed.name))
+  proceeding =
+    plan_booking(ledger.schedule(), request, options.interpreters.map(typed => typed.name))
   booking = ledger.hold(:book(date, proceeding))
   if options.dry_run {
-    return sheets.proposal(booking.cancel().schedule.roster, date, proceeding)
+    return sheets.proposal(booking.cancel().schedule().roster, date, proceeding)
   }
 
-  "Booked " + sheets.rotation(booking.commit().schedule, date, name)
+  "Booked " + sheets.rotation(booking.commit().schedule(), date, name)
 }
 
 fn extend(folder: Path, date: Date, name: Name, options: Extend) -> Text {
   wanted: List<Name> = if options.partner is some(typed) { [typed.name] } else { [] }
 
   ledger = Ledger.open(folder)
-  proceeding = plan_extension(ledger.schedule, date, name, options.to.minute, wanted)
+  proceeding = plan_extension(ledger.schedule(), date, name, options.to.minute, wanted)
   booking = ledger.hold(:extend(date, name, proceeding.rotation))
   if options.dry_run {
-    return sheets.proposal(booking.cancel().schedule.roster, date, proceeding)
+    return sheets.proposal(booking.cancel().schedule().roster, date, proceeding)
   }
 
-  "Extended " + sheets.rotation(booking.commit().schedule, date, name)
+  "Extended " + sheets.rotation(booking.commit().schedule(), date, name)
 }
 
 fn cancel(folder: Path, date: Date, name: Name) -> Text {
   ledger = Ledger.open(folder)
-  proceeding = copy ledger.schedule.find(date, name) else fail Refusal.not_booked(date, name)
-  sheets.cancellation(ledger.hold(:cancel(date, name)).commit().schedule.roster, date, proceeding)
+  proceeding = copy ledger.schedule().find(date, name) else fail Refusal.not_booked(date, name)
+  sheets.cancellation(ledger.hold(:cancel(date, name)).commit().schedule().roster, date, proceeding)
 }
 
 fn show_day(folder: Path, date: Date, only: Name?) -> Text {
   ledger = Ledger.open(folder)
-  name = only else return sheets.whole_day(ledger.schedule, date)
-  id = ledger.schedule.roster.find(name) else fail StaffingProblem.unknown_interpreter(name)
-  sheets.one_day(ledger.schedule, date, id)
+  name = only else return sheets.whole_day(ledger.schedule(), date)
+  id = ledger.schedule().roster.find(name) else fail StaffingProblem.unknown_interpreter(name)
+  sheets.one_day(ledger.schedule(), date, id)
 }

@@ -4,7 +4,7 @@ import rules/examples { ana, ben, hours, in_spanish, monday, named, rotation_of 
 with Fs, Disk, FileInfo, FileControl = FakeDisk.new()
 
 fn save(change: Change) -> Schedule {
-  Ledger.open_or_create("court").hold(change).commit().schedule
+  Ledger.open_or_create("court").hold(change).commit().schedule()
 }
 
 fn save_interpreters() -> Schedule {
@@ -23,22 +23,22 @@ test "replay after a power cut rebuilds the same schedule" {
 
   Disk.restart(each(0..10))
   ledger = Ledger.open("court")
-  after = ledger.schedule
+  after = ledger.schedule()
   expect after.day(monday).in_order() == [in_spanish("trial", hours(9, 13), [ben, ana])]
   expect after.day(monday).in_order() == before.day(monday).in_order()
 }
 
 test "a canceled booking leaves nothing behind" {
   _ = save_interpreters()
-  expect Ledger.open("court").hold(trial()).cancel().schedule.find(monday, named("trial")) is none
-  expect Ledger.open("court").schedule.find(monday, named("trial")) is none
+  expect Ledger.open("court").hold(trial()).cancel().schedule().find(monday, named("trial")) is none
+  expect Ledger.open("court").schedule().find(monday, named("trial")) is none
 }
 
 test "a change that breaks a rule isn't written" {
   _ = save_interpreters()
   _ = save(trial())
   expect save(:book(monday, in_spanish("plea", hours(9, 10), [ana]))) fails Refusal.busy(_, _)
-  expect Ledger.open("court").schedule.day(monday).in_order().size == 1
+  expect Ledger.open("court").schedule().day(monday).in_order().size == 1
 }
 
 test "a log whose records can't be read, or break a rule, is refused" {

@@ -121,34 +121,32 @@ spec fn Change.is_about(self, date: Date, name: Name) -> Bool {
   }
 }
 
+// This schedule is the earlier one with that change, and nothing else.
+pub spec fn Schedule.is_after(self, earlier: Schedule, change: Change) -> Bool {
+  has_change = match change {
+    :add_interpreter(name, languages) => @roster.is_after_adding(earlier.roster, name, languages)
+    :book(date, proceeding) =>
+      earlier.find(date, proceeding.name) is none and @find(date, proceeding.name) == proceeding
+    :extend(date, name, rotation) => earlier.find(date, name) is some(was)
+      and rotation.extends(was.rotation)
+      and @find(date, name) == Proceeding { ..was, rotation }
+    :cancel(date, name) => @find(date, name) is none
+  }
+
+  has_change
+    // Only adding an interpreter changes the roster.
+    and (change is :add_interpreter(_, _) or identical(@roster, earlier.roster))
+    // No other proceeding is touched.
+    and every date: Date, name: Name {
+      change.is_about(date, name) or @find(date, name) == earlier.find(date, name)
+    }
+}
+
 // Every change comes through here, whether it's new or replayed.
 pub fn Schedule.apply(edit self, change: Change) fails Refusal {
   claim fails == ((old self).refusal(change) is not none)
-  claim if fails { identical(self, old self) }
-
-  // Only adding an interpreter changes the roster.
-  claim if change is :add_interpreter(name, languages) {
-    succeeds and @roster.is_after_adding(old @roster, name, languages)
-  } else {
-    identical(@roster, old @roster)
-  }
-
-  // No other proceeding is touched.
-  claim every date: Date, name: Name {
-    change.is_about(date, name) or @find(date, name) == (old self).find(date, name)
-  }
-
-  claim if succeeds and change is :book(date, proceeding) {
-    (old self).find(date, proceeding.name) is none and @find(date, proceeding.name) == proceeding
-  }
-
-  claim if succeeds and change is :extend(date, name, rotation) {
-    (old self).find(date, name) is some(was)
-      and rotation.extends(was.rotation)
-      and @find(date, name) == Proceeding { ..was, rotation }
-  }
-
-  claim if succeeds and change is :cancel(date, name) { @find(date, name) is none }
+  claim if fails { identical(self, old self) } else { @is_after(old self, change) }
+  claim if change is :add_interpreter(_, _) { succeeds }
 
   if @refusal(change) is some(reason) { fail reason }
   match change {
