@@ -5,9 +5,13 @@ import system
 import command/actions
 import command/arguments { Arguments }
 import command/messages
-import engine/ledger { StorageError }
+import engine/ledger { Booking, StorageError }
 import rules/schedule { Refusal }
 import rules/staffing { StaffingProblem }
+import server/wal
+
+// Apart from opening the log, only a commit writes to the files.
+claim never uses files except [files.read, wal.open_blocking, Booking.commit]
 
 // Prints the message on standard error, with any control characters escaped, and returns the code.
 fn report(exit_code: u8, message: Str) -> u8 {
@@ -15,6 +19,9 @@ fn report(exit_code: u8, message: Str) -> u8 {
 }
 
 fn main() -> u8 {
+  // Exit codes 1 and 2 promise that nothing changed.
+  claim if result == 1 or result == 2 { Booking.commit never called }
+
   options = cli.read<Arguments>("dayledger") catch e { return cli.report(e) }
   folder: Path = options.data?.path() else "data"
 

@@ -2,15 +2,70 @@
 pub module
 
 import time { Date }
-import engine/ledger { Ledger, StorageError }
+import engine/ledger { Booking, Ledger, StorageError }
 import rules/name { Name }
-import rules/schedule { Change, Refusal }
+import rules/schedule { Change, Refusal, Schedule }
 import rules/span { Span }
-import rules/staffing { Request, StaffingProblem, plan_booking, plan_extension }
+import rules/staffing { Request, StaffingProblem, plan_booking, plan_extension, starts_with }
 import ./arguments { Book, Command, Extend }
 import ./sheets
 
+spec fn is_meant_to_save(command: Command) -> Bool {
+  match command {
+    :add(_, _) | :cancel(_, _) => true
+    :book(_, _, options) => not options.dry_run
+    :extend(_, _, options) => not options.dry_run
+    :interpreters | :day(_, _) => false
+  }
+}
+
+// The change has all that was typed in the command.
+spec fn carries_out(schedule: Schedule, change: Change, command: Command) -> Bool {
+  match command {
+    :add(typed, spoken) => change is :add_interpreter(name, languages)
+      and name
+        == (if schedule.roster.find(typed.name) is some(id) {
+          schedule.roster.get(id).name
+        } else {
+          typed.name
+        })
+      and languages == spoken.map(language => language.name)
+    :book(date, typed, options) => change is :book(its_date, booked)
+      and its_date == date
+      and booked.name == typed.name
+      and booked.room == options.room.name
+      and booked.language == options.language.name
+      and booked.rotation.span.start == options.from.minute
+      and booked.rotation.span.end == options.to.minute
+      and starts_with(
+        schedule.roster,
+        booked.rotation.team.members(),
+        [],
+        options.interpreters.map(each => each.name),
+      )
+    :extend(date, typed, options) => change is :extend(its_date, name, rotation)
+      and its_date == date
+      and name == typed.name
+      and rotation.span.end == options.to.minute
+      and if options.partner is some(partner) {
+        rotation.team is :pair(_, second) and schedule.roster.find(partner.name) == second
+      }
+    :cancel(date, typed) => change == :cancel(date, typed.name)
+    :interpreters | :day(_, _) => false
+  }
+}
+
 pub fn run(folder: Path, command: Command) -> Text fails Refusal | StaffingProblem | StorageError {
+  // A command saves one change at most, which is the one that was asked for.
+  claim Booking.commit.calls.size <= 1
+  claim before Booking.commit(booking) {
+    is_meant_to_save(command) and carries_out(booking.schedule(), booking.change, command)
+  }
+
+  // There's nothing to print until the change is saved, and a refusal saves nothing.
+  claim if succeeds and is_meant_to_save(command) { Booking.commit returned _ }
+  claim if fails Refusal or fails StaffingProblem { Booking.commit never called }
+
   match command {
     :add(typed, languages) => add(folder, typed.name, languages.map(language => language.name))
     :interpreters => sheets.roster(Ledger.open(folder).schedule().roster)

@@ -87,6 +87,9 @@ fn replay(edit history: History?, record: [u8]) -> Bool {
 pub unique type Booking { ledger: Ledger, pub readonly change: Change } must finish
   claim @ledger.schedule().refusal(@change) is none
 
+// The schedule that the change was checked against.
+pub spec fn Booking.schedule(self) -> Schedule { @ledger.schedule() }
+
 // A refusal closes the ledger.
 pub fn Ledger.hold(take self, take change: Change) -> Booking fails Refusal {
   claim fails == ((old self).schedule().refusal(old change) is not none)
@@ -104,6 +107,7 @@ pub fn Booking.commit(take self) -> Ledger fails StorageError {
   // The change's record is appended once, and nothing else is.
   claim before wal.BlockingLog.append(_, record) { record == bytes.encode(old @change) }
   claim wal.BlockingLog.append.calls.size == 1
+  claim never uses files except [wal.BlockingLog.append]
   claim succeeds == (wal.BlockingLog.append returned _)
 
   // The new schedule is the old one with the change, and is what the longer log replays to.
