@@ -1,7 +1,7 @@
 // These tests run the real main on a simulated machine.
 import server/scenarios {
-  CommandResult, check_all_or_nothing, check_concurrent, power_loss, run_command, set_disk_fault,
-  write_file,
+  CommandResult, check_all_or_nothing, check_concurrent, power_loss, remove_file, run_command,
+  set_disk_fault, write_file,
 }
 
 fn on_machine(scene: fn()) { scenarios.run(main, autostart: false, scene) }
@@ -238,6 +238,18 @@ test "no rotation is printed if the disk fails" with scenarios {
   })
 }
 
+test "a failed command says so if its change may have been saved" with scenarios {
+  in_busy_court(() => {
+    before = output_of("day 2027-01-11")
+    result = simulate(() => run_command(Example.book.command))
+    if each(false, true) { power_loss() }
+
+    if result.exit_code == 3 and not result.stderr.contains("may or may not have been saved") {
+      expect output_of("day 2027-01-11") == before
+    }
+  })
+}
+
 // A run that's killed before its sync leaves a record that the next run can read, but that a power
 // cut could still take away.
 test "a sheet that was printed after a crash survives a power cut" with scenarios {
@@ -308,5 +320,32 @@ test "a ledger from an earlier build knows its names, and takes new changes" wit
     _ = output_of("cancel 2027-01-11 plea")
     power_loss()
     expect_kept_sheets()
+  })
+}
+
+test "a ledger whose log was lost isn't started afresh" with scenarios {
+  with_kept_ledger(() => {
+    if each(false, true) {
+      remove_file("data/assignments.0")
+    } else {
+      write_file("data/assignments.0", "")
+    }
+
+    expect complaint(3, each(Example.add, Example.day).command).starts_with("the ledger is damaged")
+  })
+}
+
+test "no damaged byte changes a rotation unnoticed" with scenarios {
+  last_written = kept_log_0.find_last_where(byte => byte != 0) else panic("the log has records")
+  var damaged = copy kept_log_0
+  damaged[each(0..=last_written)] ^= 1
+  with_kept_ledger(() => {
+    write_file("data/assignments.0", damaged)
+    result = run_command("interpreters")
+    if result.exit_code == 0 {
+      expect_kept_sheets()
+    } else {
+      expect result.exit_code == 3 and result.stderr.contains("the ledger is damaged")
+    }
   })
 }
