@@ -110,6 +110,11 @@ pub fn Booking.commit(take self) -> Ledger fails StorageError {
   claim never uses files except [wal.BlockingLog.append]
   claim succeeds == (wal.BlockingLog.append returned _)
 
+  // The coordinator is only told that nothing was saved if the log is sure of it.
+  claim every wal.BlockingLog.append failed problem {
+    problem.had_no_effect() or fails :maybe_saved(_)
+  }
+
   // The new schedule is the old one with the change, and is what the longer log replays to.
   claim if succeeds {
     result.schedule().is_after(old @ledger.schedule(), old @change)

@@ -41,6 +41,19 @@ test "a change that breaks a rule isn't written" {
   expect Ledger.open("court").schedule().day(monday).in_order().size == 1
 }
 
+test "a record whose sync fails is taken back, or else is reported as maybe saved" {
+  _ = save_interpreters()
+  booking = Ledger.open("court").hold(trial())
+  Disk.failing_syncs = 1
+  if each(true, false) {
+    expect booking.commit() fails StorageError.not_saved(_)
+    expect Ledger.open("court").schedule().find(monday, named("trial")) is none
+  } else {
+    Disk.truncate_and_reopen.answer_next(:failed(:other))
+    expect booking.commit() fails StorageError.maybe_saved(_)
+  }
+}
+
 test "a log whose records can't be read, or break a rule, is refused" {
   record = each(copy "nonsense".bytes, bytes.encode(trial()))
   var log = wal.open_blocking("court", log_name, _ => true)
