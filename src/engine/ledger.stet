@@ -70,6 +70,10 @@ fn try_open(folder: Path) -> Ledger fails StorageError {
 
 // Returns false, and leaves no history, if the record can't be read or would break a rule.
 fn replay(edit history: History?, record: [u8]) -> Bool {
+  claim if old history is some(earlier) and bytes.try_decode<Change>(record) is some(change) {
+    result == (earlier.schedule.refusal(change) is none)
+  }
+
   // No record is skipped.
   claim if result {
     old history is some(earlier)
