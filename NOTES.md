@@ -13,6 +13,8 @@
 4. A team's turns alternate, cover the whole proceeding without gaps or overlaps, and none runs past thirty minutes.
 5. After a crash, the ledger gives exactly the rotations that were printed, and a change is there whole or not at all.
 6. A change to one proceeding never alters another's rotation, and a refused change alters nothing.
+7. A place on the roster always means the same person, since rotations name people by their places.
+8. A ledger that an earlier build wrote gives the same rotations in a later one.
 
 ## Other rules
 - Unless interpreters are asked for by name, the work goes to the free speakers with the fewest minutes booked on that date. A tie goes to whoever was added first. The first one chosen takes the first turn.

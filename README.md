@@ -48,23 +48,44 @@ After a crash, just run the next command. Repeating the one that was cut off nev
 To back up, copy the whole folder while no command is running. A damaged record stops the ledger from opening. But a log whose end was lost or damaged, as by a copy that didn't finish, can look like one that crashed, and then opens without its last changes.
 
 ## What's proved, and what's tested
-These are proved of every schedule, whether it was just changed or replayed:
+### Proved
+**Of every schedule,** whether it was just changed or replayed:
 - No interpreter is assigned to two proceedings that overlap, and everyone assigned speaks the language.
 - A proceeding of over two hours has exactly two different interpreters, and any other has one.
 - A team's turns alternate, cover the whole proceeding without gaps or overlaps, and last at most thirty minutes.
 - Extending a team's proceeding leaves each turn's start and interpreter as they were.
 - A change touches no other proceeding, and a refused change touches nothing.
-- A booking whose team has been chosen is accepted exactly when its name is unused on that date, and the team speaks the language and is free.
-- A change is committed only once the log has accepted its record, and a record decodes to the change that was encoded.
+- A rotation names people by their places on the roster, and a place never changes its name. Nobody loses a language, or gains one that wasn't given to them.
 
-The rest is only tested:
-- That replay rebuilds the rotations that were printed. Simulations kill each command, cut the power and fail the disk at its file operations, and run commands at once.
-- Choosing interpreters, adding their languages, and the printed sheets. These are compared with a slow model.
-- Matching names, reading the command line, and reporting damaged files.
+**Of choosing a team** for a booking or an extension:
+- The interpreters who were asked for are on it, in that order, and an extension keeps those that it had.
+- Any others are the free speakers with the least work on that date, and a tie goes to whoever was added first.
+- If the rules allow any such team, one is found and the schedule accepts it. A booking also needs an unused name, and an extension a booked proceeding and a later end.
+
+**Of saving and replay:**
+- A command saves at most one change, which has the date, name, times, room, languages and interpreters that were asked for.
+- A dry run, `day`, `interpreters` and a command that exits with 1 or 2 save no change. Any other command only has output once the log has accepted its record.
+- The schedule after a commit is the one before it, with that change and nothing else. It's exactly the schedule that replaying the earlier records and the new one gives.
+- A failed save is only reported as not saved if the log says that it's sure of that.
+
+### Where the proofs stop
+- **At the log.** They take it that `server/wal` hands back the records that it accepted, in order, whatever has crashed. They're also about one build, and not about reading what an earlier one wrote.
+- **At names.** An interpreter is a place on the roster. Which spellings mean the same person, language or proceeding isn't proved.
+- **At the command's two ends.** They begin once the command line has been read, and end at the schedule and its turns. They don't cover the printed text, or show that a command goes on to save a team that was found.
+
+### Only tested
+- That the files give the printed rotations after a crash. Simulations kill each command, cut the power and fail the disk at its file operations, and run commands at once.
+- That a ledger from an earlier build gives the sheets that were printed then. test/kept has one.
+- That fair commands succeed, and what each one prints, including dry runs and one person's sheet. These are compared with a slow model.
+- Matching names, and reading the command line.
+- Reporting damage. A bit is flipped in each byte of a log's records in turn, and the ledger has to be refused or give the same sheets.
+
+### Checked at run time
+Each record is checked against its checksum and the rules whenever it's replayed. One that can't be decoded, or that breaks a rule, stops the ledger from opening.
 
 ## The code
 - src/rules has the rotations, the roster and the schedule, and does no input or output.
-- src/engine has the log, and the `Booking` that must be committed or canceled before a day can be printed.
+- src/engine has the log, its replay, and the `Booking` that must be committed or canceled before a day can be printed.
 - src/command has the command line and the text that it prints.
 
 NOTES.md has the open questions about the spec, and the smaller rules.
