@@ -43,6 +43,23 @@ test "an invisible character doesn't put someone on the roster twice" with scena
   })
 }
 
+// A word processor curls apostrophes, and a court's lists are often in capitals.
+test "another way of typing a name doesn't make one person a team of two" with scenarios {
+  (listed, retyped) = each(
+    ("Sean O'Brien", "Sean O\u{2019}Brien"),
+    ("Mary-Jo Lee", "Mary\u{2011}Jo Lee"),
+    ("Ali Yılmaz", "ALI YILMAZ"),
+    ("İpek Işık", "ipek ışık"),
+    ("Ken Ito", "Ｋｅｎ Ｉｔｏ"),
+  )
+  on_machine(() => {
+    _ = output_of("add \"{listed}\" Spanish")
+    _ = output_of("add \"{retyped}\" Spanish")
+    expect complaint(1, booking("trial", "09:00", "12:00")).contains("1 can be there")
+    expect output_of("interpreters") == "{listed}: Spanish\n"
+  })
+}
+
 test "an interpreter needs a name and a language" with scenarios {
   on_machine(() => {
     expect complaint(2, "add Ana").contains("too few arguments")
