@@ -1,0 +1,58 @@
+import ./examples { named }
+
+fn within_name(part: Str) -> Name { named("An{part}a") }
+
+fn chars_that_are(property: Str) -> List<Char> {
+  ranges = unicode.property_ranges(property) else panic("Unicode has that property")
+  var chars = List<Char>()
+  for range in ranges.chunks(2) {
+    for code in range[0]..=range[1] {
+      if Char.of(u32(code)) is some(char) and not char.is_unsafe_to_print() { chars.push(char) }
+    }
+  }
+
+  chars
+}
+
+test "no character's case or form makes another name" {
+  for char in chars_that_are("Assigned") {
+    text = "{char}"
+    for retyped in [
+      unicode.upper(text),
+      unicode.lower(text),
+      unicode.nfd(text),
+      unicode.nfkc(text),
+    ] {
+      if retyped != text { expect within_name(retyped).looks_like(within_name(text)) }
+    }
+  }
+}
+
+// Unicode's own rules of case leave these pairs out.
+test "Turkish capitals don't make another name" {
+  (small, capital) = each(("i", "İ"), ("ı", "I"))
+  expect within_name(small).looks_like(within_name(capital))
+}
+
+test "no kind of dash makes another name" {
+  for dash in chars_that_are("Dash") { expect within_name("{dash}").looks_like(within_name("-")) }
+}
+
+test "no kind of apostrophe or quotation mark makes another name" {
+  for mark in "‘’‚‛ʻʼʹ′`´＇".chars { expect within_name("{mark}").looks_like(within_name("'")) }
+  for mark in "“”„\u{201f}\u{ff02}".chars {
+    expect within_name("{mark}").looks_like(within_name("\""))
+  }
+}
+
+// Taking two people for one would give each the other's languages.
+test "other letters, digits, accents and marks make different names" {
+  parts = "abcdefghijklmnopqrstuvwxyz0123456789éèñçşğíîżøłбжαβ李王김민محשל-'\"./ ".char_list()
+  for one in parts {
+    for other in parts {
+      expect within_name("{one}").looks_like(within_name("{other}")) == (one == other)
+    }
+
+    expect not within_name("{one}").looks_like(within_name(""))
+  }
+}
