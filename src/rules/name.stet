@@ -23,17 +23,38 @@ pub fn Name.of(typed: Str) -> Name? {
   Name { key: unicode.name_key(text), text }
 }
 
-// Returns true if the names are the same once any invisible characters are left out. The key keeps
-// those, since the keys in earlier ledgers do.
-pub fn Name.looks_like(self, other: Name) -> Bool { @visible_key() == other.visible_key() }
+// Returns true if these are two ways of typing one name. That's looser than having the same key,
+// which has to stay as it is in earlier ledgers.
+pub fn Name.looks_like(self, other: Name) -> Bool { @plain_spelling() == other.plain_spelling() }
 
-fn Name.visible_key(self) -> Text {
-  var visible = ""
-  for char in @text.chars {
-    if not unicode.is_default_ignorable(char) { visible.push_char(char) }
+// Leaves out what depends on the keyboard, or on where the text was pasted from. Accents stay.
+fn Name.plain_spelling(self) -> Text {
+  var plain = ""
+  for char in unicode.nfkd(unicode.fold_full(unicode.nfkd(visible(@text)))).chars {
+    plain.push_char(plain_char(char))
   }
 
-  unicode.name_key(unicode.words(visible).join(" "))
+  // By now İ is an i with a second dot, and ´ is a space with an accent.
+  unicode.words(plain.replace("i\u{307}", "i").replace(" \u{301}", "'")).join(" ")
+}
+
+fn visible(text: Str) -> Text {
+  var shown = ""
+  for char in text.chars {
+    if not unicode.is_default_ignorable(char) { shown.push_char(char) }
+  }
+
+  shown
+}
+
+fn plain_char(char: Char) -> Char {
+  match char {
+    'ı' => 'i'  // Both have I as their capital.
+    '\u{2018}'..='\u{201b}' | '\u{2b9}' | '\u{2bb}' | '\u{2bc}' | '\u{2032}' | '`' => '\''
+    '\u{201c}'..='\u{201f}' => '"'
+    '\u{2212}' | '\u{2053}' => '-'  // Unicode files these two dashes elsewhere.
+    else => if unicode.category(char) is :dash_punctuation { '-' } else { char }
+  }
 }
 
 test "case, spacing and the way that an accent was typed don't matter" {
