@@ -209,6 +209,28 @@ test "canceling frees the team" with scenarios {
   })
 }
 
+test "a proceeding whose name was pasted is found when it's typed" with scenarios {
+  pasted = each("CR-7\u{200b}", "CR\u{2013}7")
+  in_court(() => {
+    _ = output_of(booking(pasted, "09:00", "10:00"))
+    expect complaint(1, booking("CR-7", "09:00", "10:00"))
+      == "{pasted} is already booked on 2027-01-11, 09:00-10:00"
+    expect output_of("extend 2027-01-11 CR-7 --to 11:00").ends_with("09:00-11:00  Ana\n")
+    expect output_of("cancel 2027-01-11 CR-7").ends_with("which frees Ana\n")
+  })
+}
+
+test "a language whose name was pasted is found when it's typed" with scenarios {
+  pasted = each("K'iche'\u{200b}", "K\u{2019}iche\u{2019}")
+  on_machine(() => {
+    _ = output_of("add Juan \"{pasted}\"")
+    _ = output_of("add Rosa \"K'iche'\" \"{pasted}\"")
+    expect output_of(booking("trial", "09:00", "12:00", "\"K'iche'\""))
+      .contains("09:00-09:30  Juan\n  09:30-10:00  Rosa\n")
+    expect output_of("interpreters") == "Juan: {pasted}\nRosa: {pasted}\n"
+  })
+}
+
 // Every command, as run on the day that `in_busy_court` sets up.
 table Example | command: Str {
   add         | "add Eve Spanish"
