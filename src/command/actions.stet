@@ -55,12 +55,33 @@ spec fn carries_out(schedule: Schedule, change: Change, command: Command) -> Boo
   }
 }
 
+// The change brings in no second spelling of a person, a language or one of that date's
+// proceedings.
+spec fn adds_no_lookalike(schedule: Schedule, change: Change) -> Bool {
+  everyone = schedule.roster.interpreters
+  match change {
+    :add_interpreter(name, languages) => ((any listed in everyone { listed.name.key == name.key })
+        or every listed in everyone { not listed.name.looks_like(name) })
+      and every language in languages {
+        (any listed in everyone { listed.speaks(language) }) or every listed in everyone {
+          every spoken in listed.languages { not spoken.looks_like(language) }
+        }
+      }
+    :book(date, booked) => every _, other in schedule.day(date).proceedings {
+      not other.name.looks_like(booked.name)
+    }
+    :extend(_, _, _) | :cancel(_, _) => true
+  }
+}
+
 pub fn run(folder: Path, command: Command) -> Text fails Refusal | StaffingProblem | StorageError {
   // A command saves one change at most, which is the one that was asked for.
   claim Booking.commit.calls.size <= 1
   claim before Booking.commit(booking) {
     is_meant_to_save(command) and carries_out(booking.schedule(), booking.change, command)
   }
+
+  claim before Booking.commit(booking) { adds_no_lookalike(booking.schedule(), booking.change) }
 
   // There's nothing to print until the change is saved, and a refusal saves nothing.
   claim if succeeds and is_meant_to_save(command) { Booking.commit returned _ }

@@ -1,6 +1,7 @@
 // Compares the commands with a slow model, which goes minute by minute and shares no code with the
 // rules. Every command replays the log, so this checks replay too.
 import system { FakeDisk }
+import unicode
 import rules/examples { monday, named, tuesday }
 import rules/span { Minute }
 import ./arguments { ClockTime, ShowDay, TypedName }
@@ -195,40 +196,63 @@ fn Model.sheets(self, day: Weekday) -> Text {
   if pages.is_empty() { "Nothing is booked on {day.date}\n" } else { pages.join("\n") }
 }
 
-fn typed(text: Str) -> TypedName { TypedName { name: named(text) } }
+// Each of these gives a name another key.
+type Spelling = plain | with_invisible | full_width
+
+fn Spelling.typed(self, text: Str) -> TypedName {
+  spelled = match self {
+    :plain => "{text}"
+    :with_invisible => "{text}\u{200b}"
+    :full_width =>
+      text.char_list().map(char => "{Char.of(u32(Int(char) + 0xfee0)) else char}").join("")
+  }
+
+  TypedName { name: named(spelled) }
+}
 
 // For a name that's only looked up, and so has to be printed as it was first typed.
-fn shouted(text: Str) -> TypedName { typed(text.upper_ascii()) }
+fn Spelling.shouted(self, text: Str) -> TypedName { @typed(text.upper_ascii()) }
 
-fn command_for(step: Step) -> Command {
+fn show_day_of(person: Person, day: Weekday, spelling: Spelling = :plain) -> Command {
+  :day(day.date, ShowDay { interpreter: spelling.shouted(person.name) })
+}
+
+fn command_for(step: Step, spelling: Spelling = :plain) -> Command {
   match step {
-    :add(person, language, none) => :add(typed(person.name), [typed(language.name)])
-    :add(person, language, some(another)) =>
-      :add(typed(person.name), [typed(language.name), typed(another.name)])
+    :add(person, language, none) =>
+      :add(spelling.typed(person.name), [spelling.typed(language.name)])
+    :add(person, language, some(another)) => :add(spelling.typed(person.name), [
+      spelling.typed(language.name),
+      spelling.typed(another.name),
+    ])
     :book(day, case, one, other, language, wanted, dry_run) => :book(
       day.date,
-      typed(case.name),
+      spelling.typed(case.name),
       Book {
         from: ClockTime { minute: min(one.minute, other.minute) },
         to: ClockTime { minute: max(one.minute, other.minute) },
-        language: typed(language.name),
-        room: typed(case.room),
-        interpreters: wanted.map(person => shouted(person.name)),
+        language: spelling.typed(language.name),
+        room: spelling.typed(case.room),
+        interpreters: wanted.map(person => spelling.shouted(person.name)),
         dry_run,
       },
     )
-    :extend(day, case, time, partner, dry_run) => :extend(day.date, shouted(case.name), Extend {
-      to: ClockTime { minute: time.minute },
-      partner: partner.map(person => shouted(person.name)),
-      dry_run,
-    })
-    :cancel(day, case) => :cancel(day.date, shouted(case.name))
+    :extend(day, case, time, partner, dry_run) => :extend(
+      day.date,
+      spelling.shouted(case.name),
+      Extend {
+        to: ClockTime { minute: time.minute },
+        partner: partner.map(person => spelling.shouted(person.name)),
+        dry_run,
+      },
+    )
+    :cancel(day, case) => :cancel(day.date, spelling.shouted(case.name))
   }
 }
 
 // Returns none if the command is refused.
-fn output_of(command: Command) -> Text? {
-  run("court", command) catch e {
+fn output_of(command: Command, folder: Path = "court") -> Text? {
+  run(folder, command) catch e {
     match e {
       Refusal(_) | StaffingProblem(_) => return none
       StorageError(problem) => fail problem
@@ -241,30 +265,31 @@ fn expect_same_sheets(model: Model) {
   for day in Weekday.all {
     expect output_of(:day(day.date, ShowDay { interpreter: none })) == model.sheets(day)
     for person in Person.all {
-      expect output_of(:day(day.date, ShowDay { interpreter: shouted(person.name) }))
-        == model.sheet(person, day)
+      expect output_of(show_day_of(person, day)) == model.sheet(person, day)
     }
   }
 }
 
+// The command line refuses an empty span before it gets this far.
+fn Step.has_empty_span(self) -> Bool { self is :book(_, _, one, other, _, _, _) and one == other }
+
 fn compare(edit model: Model, step: Step) {
-  // The command line refuses an empty span before it gets this far.
-  if step is :book(_, _, one, other, _, _, _) and one == other { return }
+  if step.has_empty_span() { return }
 
   expect output_of(command_for(step)) == model.carry_out(step)
   expect_same_sheets(model)
 }
 
-fn opened_court() -> Model {
-  opening: List<Step> = [
-    :add(:ben, :spanish, none),
-    :add(:ana, :spanish, none),
-    :add(:ana, :korean, none),
-    :add(:cho, :korean, none),
-    :book(:mon, :a, :t0900, :t0945, :spanish, [], false),
-    :book(:tue, :b, :t0945, :t1200, :korean, [], false),
-  ]
+const opening: List<Step> = [
+  :add(:ben, :spanish, none),
+  :add(:ana, :spanish, none),
+  :add(:ana, :korean, none),
+  :add(:cho, :korean, none),
+  :book(:mon, :a, :t0900, :t0945, :spanish, [], false),
+  :book(:tue, :b, :t0945, :t1200, :korean, [], false),
+]
 
+fn opened_court() -> Model {
   var model = Model {}
   for step in opening { compare(edit model, step) }
   model
@@ -289,5 +314,25 @@ test "every team that can be asked for agrees with the model" {
   compare(edit model, :cancel(:mon, :c))
   for is_dry_run in [true, false] {
     compare(edit model, :extend(:mon, :a, :t1101, second, is_dry_run))
+  }
+}
+
+fn expect_same_but_for_spelling(plain: Command, respelled: Command) {
+  printed =
+    output_of(respelled, "respelled").map(text => unicode.nfkc(text.replace("\u{200b}", "")))
+  expect printed == output_of(plain)
+}
+
+// Two courts take the same steps, and one of them spells each step's names in any way.
+test "how a name is spelled changes nothing else" (steps: List<(Step, Spelling)>) {
+  for (step, spelling) in opening.map(step => (step, Spelling.plain)) + steps {
+    if step.has_empty_span() { continue }
+    expect_same_but_for_spelling(command_for(step), command_for(step, spelling))
+    expect_same_but_for_spelling(:interpreters, :interpreters)
+    for day in Weekday.all {
+      for person in Person.all {
+        expect_same_but_for_spelling(show_day_of(person, day), show_day_of(person, day, spelling))
+      }
+    }
   }
 }
