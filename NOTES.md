@@ -20,5 +20,6 @@
 - Unless interpreters are asked for by name, the work goes to the free speakers with the fewest minutes booked on that date. A tie goes to whoever was added first. The first one chosen takes the first turn.
 - Other proceedings are never restaffed to make room, so a request is refused if too few speakers are free as things stand.
 - An extension keeps the team. If a member is booked elsewhere in the added time, it's refused, and the coordinator has to cancel one of the two and book it again.
-- An interpreter's name is the same whatever its invisible characters, its kind of dash or apostrophe, or its letters' width. Turkish ı and İ count as i. Accents do make a different name.
+- The name of an interpreter, a language or a proceeding is the same whatever its invisible characters, its kind of dash or apostrophe, or its letters' width. Turkish ı and İ count as i. Accents do make a different name. A name is printed as it was first spelled.
+- If an earlier ledger already has two such spellings, they stay apart, and each is found by its own. For a language, add its speakers again with one of the two.
 - A room is only a label, so two proceedings may share one. That's how a hearing in two languages is booked.

@@ -29,12 +29,12 @@ spec fn carries_out(schedule: Schedule, change: Change, command: Command) -> Boo
         } else {
           typed.name
         })
-      and languages == spoken.map(language => language.name)
+      and languages == schedule.roster.as_spoken(spoken.map(language => language.name))
     :book(date, typed, options) => change is :book(its_date, booked)
       and its_date == date
       and booked.name == typed.name
       and booked.room == options.room.name
-      and booked.language == options.language.name
+      and booked.language == options.language.name.as_known(schedule.roster.languages())
       and booked.rotation.span.start == options.from.minute
       and booked.rotation.span.end == options.to.minute
       and starts_with(
@@ -45,28 +45,25 @@ spec fn carries_out(schedule: Schedule, change: Change, command: Command) -> Boo
       )
     :extend(date, typed, options) => change is :extend(its_date, name, rotation)
       and its_date == date
-      and name == typed.name
+      and name == schedule.as_booked(date, typed.name)
       and rotation.span.end == options.to.minute
       and if options.partner is some(partner) {
         rotation.team is :pair(_, second) and schedule.roster.find(partner.name) == second
       }
-    :cancel(date, typed) => change == :cancel(date, typed.name)
+    :cancel(date, typed) => change == :cancel(date, schedule.as_booked(date, typed.name))
     :interpreters | :day(_, _) => false
   }
 }
 
-// The change brings in no second spelling of a person, a language or one of that date's
-// proceedings.
+// The change adds no second spelling of a person, a language or one of that date's proceedings.
 spec fn adds_no_lookalike(schedule: Schedule, change: Change) -> Bool {
-  everyone = schedule.roster.interpreters
   match change {
-    :add_interpreter(name, languages) => ((any listed in everyone { listed.name.key == name.key })
-        or every listed in everyone { not listed.name.looks_like(name) })
-      and every language in languages {
-        (any listed in everyone { listed.speaks(language) }) or every listed in everyone {
-          every spoken in listed.languages { not spoken.looks_like(language) }
-        }
-      }
+    :add_interpreter(name, languages) => {
+      everyone = schedule.roster.interpreters
+      is_listed = any listed in everyone { listed.name.key == name.key }
+      (is_listed or every listed in everyone { not listed.name.looks_like(name) })
+        and every language in languages { not schedule.roster.has_other_spelling(language) }
+    }
     :book(date, booked) => every _, other in schedule.day(date).proceedings {
       not other.name.looks_like(booked.name)
     }
@@ -97,21 +94,23 @@ pub fn run(folder: Path, command: Command) -> Text fails Refusal | StaffingProbl
   }
 }
 
-fn add(folder: Path, typed: Name, languages: [Name]) -> Text {
+fn add(folder: Path, typed: Name, spoken: [Name]) -> Text {
   ledger = Ledger.open_or_create(folder)
   name = ledger.schedule().roster.as_listed(typed)
+  languages = ledger.schedule().roster.as_spoken(spoken)
   saved = ledger.hold(:add_interpreter(name, languages)).commit()
   id = saved.schedule().roster.find(name) else panic("they were just added")
   sheets.interpreter(saved.schedule().roster.get(id))
 }
 
-fn book(folder: Path, date: Date, name: Name, options: Book) -> Text {
-  span = Span { start: options.from.minute, end: options.to.minute }
-  request = Request { date, name, room: options.room.name, language: options.language.name, span }
-
+fn book(folder: Path, date: Date, typed: Name, options: Book) -> Text {
   ledger = Ledger.open(folder)
-  proceeding =
-    plan_booking(ledger.schedule(), request, options.interpreters.map(typed => typed.name))
+  name = ledger.schedule().as_booked(date, typed)
+  language = options.language.name.as_known(ledger.schedule().roster.languages())
+  span = Span { start: options.from.minute, end: options.to.minute }
+  request = Request { date, name, room: options.room.name, language, span }
+
+  proceeding = plan_booking(ledger.schedule(), request, options.interpreters.map(each => each.name))
   booking = ledger.hold(:book(date, proceeding))
   if options.dry_run {
     return sheets.proposal(booking.cancel().schedule().roster, date, proceeding)
@@ -120,10 +119,11 @@ fn book(folder: Path, date: Date, name: Name, options: Book) -> Text {
   "Booked " + sheets.rotation(booking.commit().schedule(), date, name)
 }
 
-fn extend(folder: Path, date: Date, name: Name, options: Extend) -> Text {
-  wanted: List<Name> = if options.partner is some(typed) { [typed.name] } else { [] }
+fn extend(folder: Path, date: Date, typed: Name, options: Extend) -> Text {
+  wanted: List<Name> = if options.partner is some(partner) { [partner.name] } else { [] }
 
   ledger = Ledger.open(folder)
+  name = ledger.schedule().as_booked(date, typed)
   proceeding = plan_extension(ledger.schedule(), date, name, options.to.minute, wanted)
   booking = ledger.hold(:extend(date, name, proceeding.rotation))
   if options.dry_run {
@@ -133,8 +133,9 @@ fn extend(folder: Path, date: Date, name: Name, options: Extend) -> Text {
   "Extended " + sheets.rotation(booking.commit().schedule(), date, name)
 }
 
-fn cancel(folder: Path, date: Date, name: Name) -> Text {
+fn cancel(folder: Path, date: Date, typed: Name) -> Text {
   ledger = Ledger.open(folder)
+  name = ledger.schedule().as_booked(date, typed)
   proceeding = copy ledger.schedule().find(date, name) else fail Refusal.not_booked(date, name)
   sheets.cancellation(ledger.hold(:cancel(date, name)).commit().schedule().roster, date, proceeding)
 }

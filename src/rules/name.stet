@@ -27,6 +27,22 @@ pub fn Name.of(typed: Str) -> Name? {
 // which has to stay as it is in earlier ledgers.
 pub fn Name.looks_like(self, other: Name) -> Bool { @plain_spelling() == other.plain_spelling() }
 
+// Returns the known name that this one means, or this one if it's new. An exact match comes first,
+// because an earlier ledger may have two names that look the same.
+pub fn Name.as_known(self, known: [Name]) -> Name {
+  claim if known.any(each => each.key == @key) {
+    known.has(result) and result.key == @key
+  } else if known.any(each => each.looks_like(self)) {
+    known.has(result) and result.looks_like(self)
+  } else {
+    result == self
+  }
+
+  known.first_where(each => each.key == @key)
+    else known.first_where(each => each.looks_like(self))
+    else self
+}
+
 // Leaves out what depends on the keyboard, or on where the text was pasted from. Accents stay.
 fn Name.plain_spelling(self) -> Text {
   var plain = ""

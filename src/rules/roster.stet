@@ -45,6 +45,41 @@ pub fn Roster.as_listed(self, name: Name) -> Name {
   if @find(name) is some(id) { @get(id).name } else { name }
 }
 
+// Returns the languages that anyone speaks, with repeats.
+pub fn Roster.languages(self) -> List<Name> {
+  claim every language: Name {
+    result.has(language) == any listed in @interpreters { listed.languages.has(language) }
+  }
+
+  @interpreters.flat_map(interpreter => interpreter.languages)
+}
+
+// Nobody speaks the language as it's spelled here, but someone speaks one that looks like it.
+pub spec fn Roster.has_other_spelling(self, language: Name) -> Bool {
+  (every listed in @interpreters { not listed.speaks(language) }) and any listed in @interpreters {
+    any spoken in listed.languages { spoken.looks_like(language) }
+  }
+}
+
+// Returns the roster's spelling of each language. One that's new is spelled as it first appears.
+pub fn Roster.as_spoken(self, typed: [Name]) -> List<Name> {
+  claim result.size == typed.size
+  claim every at, language in result {
+    language.key == typed[at].key or language.looks_like(typed[at])
+  }
+
+  claim every language in result { not @has_other_spelling(language) }
+
+  var known = @languages(), spelled = List<Name>()
+  for language in typed {
+    spelling = language.as_known(known)
+    known.push(spelling)
+    spelled.push(spelling)
+  }
+
+  spelled
+}
+
 // The id has to come from this roster.
 pub fn Roster.get(self, id: InterpreterId) -> read Interpreter { @interpreters[Int(id)] }
 

@@ -24,6 +24,14 @@ test "two names that look the same in an earlier ledger keep their places" {
   expect roster.find(named("Bén")) is none
 }
 
+test "a language is spelled as the roster first had it" {
+  var roster = Roster.new()
+  roster.add(named("Ana"), [named("K'iche'")])
+
+  typed = ["K\u{2019}ICHE\u{2019}", "Mam\u{200b}", "mam"].map(text => named(text))
+  expect roster.as_spoken(typed) == [named("K'iche'"), typed[1], typed[1]]
+}
+
 test "a stranger isn't found, and speaks nothing" {
   expect Roster.new().find(named("Ana")) is none
   expect not Roster.new().speaks(InterpreterId(0), named("Spanish"))

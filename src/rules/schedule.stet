@@ -46,6 +46,14 @@ pub fn Schedule.find(self, date: Date, name: Name) -> read Proceeding? {
   @day(date).proceedings.get(name.key)
 }
 
+// Returns the spelling that a proceeding was booked with, or the typed name if it's new.
+pub fn Schedule.as_booked(self, date: Date, typed: Name) -> Name {
+  // It never leads to some other proceeding.
+  claim result.key == typed.key or (@find(date, typed) is none and result.looks_like(typed))
+
+  typed.as_known(@day(date).proceedings.values().map(proceeding => proceeding.name))
+}
+
 // The interpreter speaks the language, and no proceeding but the one called `name` needs them at
 // any time in the span.
 pub spec fn Schedule.can_work(
