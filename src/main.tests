@@ -67,6 +67,12 @@ test "an interpreter needs a name and a language" with scenarios {
   })
 }
 
+test "someone whose name is invisible isn't added" with scenarios {
+  on_machine(() => {
+    expect complaint(2, "add '\u{200b}' Spanish").contains("can't be blank")
+  })
+}
+
 test "a mistyped folder isn't taken for an empty ledger" with scenarios {
   on_machine(() => {
     _ = output_of("--data court add Ana Spanish")
