@@ -45,6 +45,13 @@ test "no kind of apostrophe or quotation mark makes another name" {
   }
 }
 
+test "an invisible character is no name by itself, and doesn't make another name" {
+  for char in chars_that_are("Default_Ignorable_Code_Point") {
+    expect Name.of("{char}") is none and Name.of("{char} {char}") is none
+    expect within_name("{char}").looks_like(within_name(""))
+  }
+}
+
 // Taking two people for one would give each the other's languages.
 test "other letters, digits, accents and marks make different names" {
   parts = "abcdefghijklmnopqrstuvwxyz0123456789éèñçşğíîżøłбжαβ李王김민محשל-'\"./ ".char_list()
