@@ -19,7 +19,7 @@ pub fn Name.of(typed: Str) -> Name? {
     is_after_space = char.is_space()
   }
 
-  if text.is_empty() { return none }
+  if visible(text).is_blank() { return none }
   Name { key: unicode.name_key(text), text }
 }
 
