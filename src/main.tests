@@ -161,6 +161,16 @@ test "a refused booking says why" with scenarios {
   })
 }
 
+test "an option that takes one value isn't given two" with scenarios {
+  command = each(
+    booking("trial", "13:00", "14:00") + " --language Korean",
+    booking("trial", "13:00", "14:00") + " --to 17:00",
+    "extend 2027-01-11 plea --to 12:00 --partner Cho --partner Ben",
+    "day 2027-01-11 --interpreter Ana --interpreter Ben",
+  )
+  in_busy_court(() => { expect complaint(2, command).contains("was given twice") })
+}
+
 test "extending past two hours brings in a partner, and later extensions keep the turns"
     with scenarios {
   in_court(() => {
