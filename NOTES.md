@@ -23,3 +23,4 @@
 - The name of an interpreter, a language or a proceeding is the same whatever its invisible characters, its kind of dash or apostrophe, or its letters' width. Turkish ı and İ count as i. Accents do make a different name. A name is printed as it was first spelled.
 - If an earlier ledger already has two such spellings, they stay apart, and each is found by its own. For a language, add its speakers again with one of the two.
 - A room is only a label, so two proceedings may share one. That's how a hearing in two languages is booked.
+- An option can't be given twice, except for `book`'s `--interpreter`.

@@ -22,7 +22,7 @@ fn main() -> u8 {
   // Exit codes 1 and 2 promise that nothing changed.
   claim if result == 1 or result == 2 { Booking.commit never called }
 
-  options = cli.read<Arguments>("dayledger") catch e { return cli.report(e) }
+  options = cli.read<Arguments>("dayledger", reject_repeats: true) catch e { return cli.report(e) }
   folder: Path = options.data?.path() else "data"
 
   // The ledger is closed before anything is printed, so a slow reader holds up no other run.
