@@ -22,6 +22,10 @@ fn main() -> u8 {
   // Exit codes 1 and 2 promise that nothing changed.
   claim if result == 1 or result == 2 { Booking.commit never called }
 
+  // Apart from --help, all that's printed is what a command returned.
+  claim never uses Stdout except [cli.read, cli.report, io.write_stdout]
+  claim before io.write_stdout(_) { actions.run returned _ }
+
   options = cli.read<Arguments>("dayledger", reject_repeats: true) catch e { return cli.report(e) }
   folder: Path = options.data?.path() else "data"
 

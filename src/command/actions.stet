@@ -81,6 +81,7 @@ pub fn run(folder: Path, command: Command) -> Text fails Refusal | StaffingProbl
   claim before Booking.commit(booking) { adds_no_lookalike(booking.schedule(), booking.change) }
 
   // There's nothing to print until the change is saved, and a refusal saves nothing.
+  claim never uses Stdout
   claim if succeeds and is_meant_to_save(command) { Booking.commit returned _ }
   claim if fails Refusal or fails StaffingProblem { Booking.commit never called }
 
