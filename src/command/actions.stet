@@ -3,10 +3,13 @@ pub module
 
 import time { Date }
 import engine/ledger { Booking, Ledger, StorageError }
+import rules/day { Proceeding }
 import rules/name { Name }
 import rules/schedule { Change, Refusal, Schedule }
 import rules/span { Span }
-import rules/staffing { Request, StaffingProblem, plan_booking, plan_extension, starts_with }
+import rules/staffing {
+  Request, StaffingProblem, extension, is_fair, plan_booking, plan_extension, starts_with,
+}
 import ./arguments { Book, Command, Extend }
 import ./sheets
 
@@ -71,6 +74,29 @@ spec fn adds_no_lookalike(schedule: Schedule, change: Change) -> Bool {
   }
 }
 
+// Each member who wasn't kept or asked for is the free speaker with the least work.
+spec fn is_fairly_staffed(schedule: Schedule, change: Change, command: Command) -> Bool {
+  match (command, change) {
+    (:book(_, _, options), :book(date, booked)) => {
+      Proceeding { name, room, language, rotation } = booked
+      request = Request { date, name, room, language, span: rotation.span }
+      is_fair(schedule, request, options.interpreters.size, rotation.team.members())
+    }
+    (:extend(_, _, options), :extend(date, name, rotation)) => {
+      was = schedule.find(date, name) else return false
+      given = was.rotation.team.members().size + if options.partner is none { 0 } else { 1 }
+      rotation.span.end > was.rotation.span.end
+        and is_fair(
+          schedule,
+          extension(date, was, rotation.span.end),
+          given,
+          rotation.team.members(),
+        )
+    }
+    else => true
+  }
+}
+
 pub fn run(folder: Path, command: Command) -> Text fails Refusal | StaffingProblem | StorageError {
   // A command saves one change at most, which is the one that was asked for.
   claim Booking.commit.calls.size <= 1
@@ -79,6 +105,9 @@ pub fn run(folder: Path, command: Command) -> Text fails Refusal | StaffingProbl
   }
 
   claim before Booking.commit(booking) { adds_no_lookalike(booking.schedule(), booking.change) }
+  claim before Booking.commit(booking) {
+    is_fairly_staffed(booking.schedule(), booking.change, command)
+  }
 
   // There's nothing to print until the change is saved, and a refusal saves nothing.
   claim never uses Stdout
