@@ -1,7 +1,10 @@
 # Notes
 
 ## Open questions about the spec
-- **What if a hearing is extended past two hours after it has begun?** The spec wants turns of at most thirty minutes over the whole proceeding. So the rotation is laid out again from the start, and the partner has to be free from the start, even if that time has passed. The ledger never reads the clock.
+- **Should a log that was cut short be refused?** A crash never loses a saved change, but a backup whose copy didn't finish can. It opens with no error, and perhaps no warning, so an interpreter can be booked again over a sheet that was handed out. Catching that takes a second file that counts the changes, without which the ledger wouldn't open. We haven't added one.
+- **How is a mistake on the roster put right?** Nobody can be removed or renamed, or lose a language. So someone who has left still gets work, and so does the "Dee" that `add Dee Park Korean` makes without its quotes. Until there's a command for it, name the interpreters with `--interpreter`.
+- **Is a name enough to tell interpreters apart?** We assume so. Two people who share a name are taken for one, with the languages of both. One person who is added as both José and Jose, or with a Latin A and a Cyrillic А, is taken for two, and could be both members of a team. A staff number would settle both.
+- **What if a hearing is extended past two hours after it has begun?** The spec wants turns of at most thirty minutes over the whole proceeding. So the rotation is laid out again from the start, and the partner has to be free from the start, even if that time has passed. The new sheet then shows the partner on turns that the first interpreter worked alone. The ledger never reads the clock.
 - **May a proceeding run past midnight?** We assume not. It lies within one date and ends by 24:00, and a trial is booked a day at a time. Times are those on the courthouse's clock, with no allowance for a change to daylight saving time.
 - **Does an interpreter need time between proceedings?** We assume not. One may start at the minute that another ends, in any room.
 - **May a proceeding of two hours or less have a team?** We assume not. It gets one interpreter, who works all of it.

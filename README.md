@@ -26,7 +26,7 @@ There, `day` prints:
         turn 09:30-10:00
         turn 10:30-11:00
 
-- A proceeding is known by its date and its name, so two on one date need different names. Case and extra spaces don't matter in any name.
+- A proceeding is known by its date and its name, so two on one date need different names. Case, extra spaces and the kind of dash or apostrophe don't matter in any name, but accents do.
 - Times are HH:MM, from 00:00 to 24:00.
 - The ledger chooses the interpreters. To choose them yourself, give `book` an `--interpreter NAME` for each, or give `extend` a `--partner NAME`.
 - With `--dry-run`, `book` and `extend` say who would be assigned, and save nothing.
@@ -45,7 +45,7 @@ The ledger is in the folder `data`, or the one that `--data FOLDER` names. The f
 
 After a crash, just run the next command. Repeating the one that was cut off never does its work twice. Commands that run at once take turns, and give up after waiting about a minute. Even `day` needs to write to the folder, since it makes sure that what it prints is on disk.
 
-To back up, copy the whole folder while no command is running. A damaged record stops the ledger from opening. But a log whose end was lost or damaged, as by a copy that didn't finish, can look like one that crashed, and then opens without its last changes.
+To back up, copy the whole folder while no command is running. A damaged record stops the ledger from opening. But a log whose end was lost or damaged, as by a copy that didn't finish, can look like one that crashed, and then opens without the changes that it lost, and may give no warning. So compare a backup with the original, as `diff -r` does.
 
 ## What's proved, and what's tested
 ### Proved
@@ -63,8 +63,9 @@ To back up, copy the whole folder while no command is running. A damaged record 
 - If the rules allow any such team, one is found and the schedule accepts it. A booking also needs an unused name, and an extension a booked proceeding and a later end.
 
 **Of saving and replay:**
-- A command saves at most one change, which has the date, name, times, room, languages and interpreters that were asked for.
-- A dry run, `day`, `interpreters` and a command that exits with 1 or 2 save no change. Any other command only has output once the log has accepted its record.
+- A command saves at most one change, which has the date, name, times, room, languages and interpreters that were asked for. The rest of its team is chosen as above.
+- A change never adds a second spelling of an interpreter, a language or one of that date's proceedings.
+- A dry run, `day`, `interpreters` and a command that exits with 1 or 2 save no change. Any other command only prints its result once the log has accepted its record.
 - The schedule after a commit is the one before it, with that change and nothing else. It's exactly the schedule that replaying the earlier records and the new one gives.
 - A failed save is only reported as not saved if the log says that it's sure of that.
 
@@ -77,7 +78,8 @@ To back up, copy the whole folder while no command is running. A damaged record 
 - That the files give the printed rotations after a crash. Simulations kill each command, cut the power and fail the disk at its file operations, and run commands at once.
 - That a ledger from an earlier build gives the sheets that were printed then. test/kept has one.
 - That fair commands succeed, and what each one prints, including dry runs and one person's sheet. These are compared with a slow model.
-- Matching names, and reading the command line.
+- Which spellings match. Every Unicode character is tried in its other cases and forms.
+- Reading the command line.
 - Reporting damage. A bit is flipped in each byte of a log's records in turn, and the ledger has to be refused or give the same sheets.
 
 ### Checked at run time

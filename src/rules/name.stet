@@ -4,8 +4,8 @@ pub module
 import bytes { Bytes }
 import unicode
 
-// Two names are the same if their keys are, so that a slip of case or spacing can't put one person
-// on the roster twice. The key is saved, so replay doesn't depend on the version of Unicode.
+// The schedule tells names apart by their keys, which are saved, so that replay doesn't depend on
+// the version of Unicode. A typed name may mean one with another key, which `as_known` finds.
 pub type Name { pub readonly text: Text, pub readonly key: Text }
 
 pub Name is Bytes, Equal

@@ -12,7 +12,7 @@ pub fn Interpreter.speaks(self, language: Name) -> Bool {
 
 // Nobody is ever removed, so an id always means the same person.
 pub type Roster { pub readonly interpreters: List<Interpreter> }
-  // Nobody is listed twice.
+  // No two places have the same key.
   claim every a, one in @interpreters {
     every b, other in @interpreters { a == b or one.name.key != other.name.key }
   }
