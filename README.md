@@ -64,7 +64,7 @@ To back up, copy the whole folder while no command is running. A damaged record 
 
 **Of saving and replay:**
 - A command saves at most one change, which has the date, name, times, room, languages and interpreters that were asked for. The rest of its team is chosen as above.
-- A change never adds a second spelling of an interpreter, a language or one of that date's proceedings.
+- A change never adds a new spelling of an interpreter or a language that's on the roster, or of a proceeding that's booked on that date.
 - A dry run, `day`, `interpreters` and a command that exits with 1 or 2 save no change. Any other command only prints its result once the log has accepted its record.
 - The schedule after a commit is the one before it, with that change and nothing else. It's exactly the schedule that replaying the earlier records and the new one gives.
 - A failed save is only reported as not saved if the log says that it's sure of that.

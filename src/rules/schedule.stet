@@ -51,6 +51,12 @@ pub fn Schedule.as_booked(self, date: Date, typed: Name) -> Name {
   // It never leads to some other proceeding.
   claim result.key == typed.key or (@find(date, typed) is none and result.looks_like(typed))
 
+  // It misses none that looks like it.
+  claim if @find(date, result) is none {
+    result == typed
+      and every _, other in @day(date).proceedings { not other.name.looks_like(typed) }
+  }
+
   typed.as_known(@day(date).proceedings.values().map(proceeding => proceeding.name))
 }
 
