@@ -1,7 +1,7 @@
 // These tests run the real main on a simulated machine.
 import server/scenarios {
-  CommandResult, check_all_or_nothing, check_concurrent, power_loss, remove_file, run_command,
-  set_disk_fault, write_file,
+  CommandResult, check_all_or_nothing, check_concurrent, power_loss, read_file_bytes, remove_file,
+  run_command, set_disk_fault, write_file,
 }
 
 fn on_machine(scene: fn()) { scenarios.run(main, autostart: false, scene) }
@@ -282,8 +282,26 @@ test "whatever fails, a change is there whole or not at all" with scenarios {
   in_busy_court(() => check_all_or_nothing(example.command, reads: whole_state))
 }
 
+// A long search with `--for` can fail this on a torn first record. The ledger is rightly empty
+// then, but wal's notice of its repair is taken for a change of state. The next test has that case.
 test "whatever fails, a new ledger is there whole or not at all" with scenarios {
   on_machine(() => check_all_or_nothing("add Ana Spanish", reads: whole_state))
+}
+
+test "a torn first record leaves no ledger, and can be added again" with scenarios {
+  on_machine(() => {
+    _ = output_of("add Ana Spanish")
+    log = read_file_bytes("data/assignments.0") else panic("the log was created")
+    name_at = log.find_bytes("Ana") else panic("the record has the name")
+    write_file("data/assignments.0", log[..name_at])
+
+    [notice, message] = complaint(3, "interpreters").lines() else panic("there are two lines")
+    expect notice.contains("being removed") and message.starts_with("dayledger: there's no ledger")
+
+    _ = output_of("add Ana Spanish")
+    power_loss()
+    expect output_of("interpreters") == "Ana: Spanish\n"
+  })
 }
 
 test "no rotation is printed if the disk fails" with scenarios {
