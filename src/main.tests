@@ -282,10 +282,31 @@ test "whatever fails, a change is there whole or not at all" with scenarios {
   in_busy_court(() => check_all_or_nothing(example.command, reads: whole_state))
 }
 
-// A long search with `--for` can fail this on a torn first record. The ledger is rightly empty
-// then, but wal's notice of its repair is taken for a change of state. The next test has that case.
+// A read that fails is compared by all that it logs, which may include wal's notice of a repair. So
+// this makes it a success for a read to find that there's no ledger.
+fn main_allowing_no_ledger() -> u8 {
+  if Env.args().first() is some("add") { return main() }
+
+  _ = ledger.Ledger.open("data") catch problem {
+    if problem is not :no_ledger { return report(3, messages.storage_error(problem)) }
+    Console.print("no ledger")
+    return 0
+  }
+
+  main()
+}
+
 test "whatever fails, a new ledger is there whole or not at all" with scenarios {
-  on_machine(() => check_all_or_nothing("add Ana Spanish", reads: whole_state))
+  scenarios.run(main_allowing_no_ledger, autostart: false, () => {
+    check_all_or_nothing("add Ana Spanish", reads: whole_state)
+  })
+}
+
+test "a first record that's torn, and can't be taken back, is not there at all" with scenarios {
+  faults = "cut_short(file_write, 3), error(Disk.truncate_and_reopen, 6, failed(other))"
+  scenarios.run(main_allowing_no_ledger, autostart: false, () => {
+    check_all_or_nothing("add Ana Spanish", reads: whole_state, replay: faults)
+  })
 }
 
 test "a torn first record leaves no ledger, and can be added again" with scenarios {
