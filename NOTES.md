@@ -1,13 +1,7 @@
 # Notes
 
 ## Open questions about the spec
-- **Should a log that was cut short be refused?** A crash never loses a saved change, but a backup whose copy didn't finish can. It opens with no error, and perhaps no warning, so an interpreter can be booked again over a sheet that was handed out. Catching that takes a second file that counts the changes, without which the ledger wouldn't open. We haven't added one.
-- **How is a mistake on the roster put right?** Nobody can be removed or renamed, or lose a language. So someone who has left still gets work, and so does the "Dee" that `add Dee Park Korean` makes without its quotes. Until there's a command for it, name the interpreters with `--interpreter`.
-- **Is a name enough to tell interpreters apart?** We assume so. Two people who share a name are taken for one, with the languages of both. One person who is added as both José and Jose, or with a Latin A and a Cyrillic А, is taken for two, and could be both members of a team. A staff number would settle both.
-- **What if a hearing is extended past two hours after it has begun?** The spec wants turns of at most thirty minutes over the whole proceeding. So the rotation is laid out again from the start, and the partner has to be free from the start, even if that time has passed. The new sheet then shows the partner on turns that the first interpreter worked alone. The ledger never reads the clock.
-- **May a proceeding run past midnight?** We assume not. It lies within one date and ends by 24:00, and a trial is booked a day at a time. Times are those on the courthouse's clock, with no allowance for a change to daylight saving time.
-- **Does an interpreter need time between proceedings?** We assume not. One may start at the minute that another ends, in any room.
-- **May a proceeding of two hours or less have a team?** We assume not. It gets one interpreter, who works all of it.
+None.
 
 ## Rules that must always hold
 1. No interpreter is in two proceedings at once. Both members of a team are taken for the whole proceeding, and not only for their own turns.
@@ -15,14 +9,27 @@
 3. A proceeding of over two hours has exactly two different interpreters.
 4. A team's turns alternate, cover the whole proceeding without gaps or overlaps, and none runs past thirty minutes.
 5. After a crash, the ledger gives exactly the rotations that were printed, and a change is there whole or not at all.
-6. A change to one proceeding never alters another's rotation, and a refused change alters nothing.
+6. A change alters no rotation but that of its own proceeding, or those that an absence hands over. A refused change alters nothing.
 7. A place on the roster always means the same person, since rotations name people by their places.
 8. A ledger that an earlier build wrote gives the same rotations in a later one.
+9. Nobody is assigned to a proceeding that overlaps their time away, even if only in their partner's turn.
+10. A hand-over changes only who works the leaver's turns. No time, and nobody else's turn, moves.
+11. An absence and all its hand-overs survive a crash together or not at all, with the very substitutes that were printed.
 
 ## Other rules
 - Unless interpreters are asked for by name, the work goes to the free speakers with the fewest minutes booked on that date. A tie goes to whoever was added first. The first one chosen takes the first turn.
 - Other proceedings are never restaffed to make room, so a request is refused if too few speakers are free as things stand.
-- An extension keeps the team. If a member is booked elsewhere in the added time, it's refused, and the coordinator has to cancel one of the two and book it again.
+- An extension keeps the team. If a member is booked elsewhere or away in the added time, it's refused, and the coordinator has to replace them first.
+- A substitute is a speaker who isn't on the team, and is neither booked nor away at any time in the proceeding. Unless one is named, it's whoever has the fewest minutes booked on that date, counting earlier hand-overs but not absences. A tie goes to whoever was added first.
+- An absence hands over its proceedings in order of date and start. If any has no substitute, the absence is refused, and the refusal names each of those.
+- Absences add up. `back` clears exactly the time that it's given, whether or not they were away, and returns no work.
+- If someone who is named for a proceeding, or kept by an extension, is away, the refusal says so ahead of anyone's other booking or missing language.
+- The ledger is a plan, and never reads the clock. So a late partner or substitute is laid out from the proceeding's start, and has to be free from then.
+- A proceeding lies within one date, and so do an absence's hours. Times are those on the courthouse's clock, with no allowance for a change to daylight saving time.
+- No break is needed between proceedings, or next to an absence.
+- A proceeding of two hours or less has one interpreter, who works all of it.
+- Nobody is removed from the roster or renamed, or loses a language. Someone who has left is marked away for good.
+- A name identifies a person, so two people who share one are taken for one.
 - The name of an interpreter, a language or a proceeding is the same whatever its invisible characters, its kind of dash or apostrophe, or its letters' width. Turkish ı and İ count as i. Accents do make a different name. A name is printed as it was first spelled.
 - If an earlier ledger already has two such spellings, they stay apart, and each is found by its own. For a language, add its speakers again with one of the two.
 - A room is only a label, so two proceedings may share one. That's how a hearing in two languages is booked.
