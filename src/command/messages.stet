@@ -17,6 +17,10 @@ pub fn refusal(reason: Refusal) -> Text {
     :not_booked(date, name) => "{name.text} isn't booked on {date}"
     :not_an_extension(existing) =>
       "{existing.name.text} already runs {times(existing.rotation.span)}, so give a later end"
+    :not_on_team(interpreter, existing) =>
+      "{interpreter.text} isn't assigned to {existing.name.text}"
+    :already_on_team(interpreter, existing) =>
+      "{interpreter.text} is already assigned to {existing.name.text}"
   }
 }
 

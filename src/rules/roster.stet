@@ -80,12 +80,14 @@ pub fn Roster.as_spoken(self, typed: [Name]) -> List<Name> {
   spelled
 }
 
+pub fn Roster.has(self, id: InterpreterId) -> Bool { 0 <= Int(id) < @interpreters.size }
+
 // The id has to come from this roster.
 pub fn Roster.get(self, id: InterpreterId) -> read Interpreter { @interpreters[Int(id)] }
 
 // Returns false for someone who isn't on the roster.
 pub fn Roster.speaks(self, id: InterpreterId, language: Name) -> Bool {
-  0 <= Int(id) < @interpreters.size and @interpreters[Int(id)].speaks(language)
+  @has(id) and @interpreters[Int(id)].speaks(language)
 }
 
 // A rotation names people by their places, so this is all that may ever happen to a roster.

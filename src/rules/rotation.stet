@@ -128,3 +128,45 @@ pub proof fn extending_keeps_turns(earlier: Rotation, later: Rotation) {
       and later.turns()[at].span.start == turn.span.start
   }
 }
+
+// The substitute has the leaver's place, and all else is as it was.
+pub spec fn Rotation.is_handed_over(
+  self,
+  earlier: Rotation,
+  leaver: InterpreterId,
+  substitute: InterpreterId,
+) -> Bool {
+  (was, now) = (earlier.team.members(), @team.members())
+  @span == earlier.span and now.size == was.size and every at, member in was {
+    now[at] == if member == leaver { substitute } else { member }
+  }
+}
+
+pub fn Rotation.handed_over(self, leaver: InterpreterId, substitute: InterpreterId) -> Rotation {
+  proved require @team.has(leaver) and not @team.has(substitute)
+  claim result.is_handed_over(self, leaver, substitute)
+
+  team: Team = match @team {
+    :solo(_) => :solo(substitute)
+    :pair(first, second) if first == leaver => :pair(substitute, second)
+    :pair(first, _) => :pair(first, substitute)
+  }
+
+  Rotation { span: @span, team }
+}
+
+// A hand-over changes only who works the leaver's turns.
+pub proof fn handing_over_moves_no_turn(
+  earlier: Rotation,
+  later: Rotation,
+  leaver: InterpreterId,
+  substitute: InterpreterId,
+) {
+  require later.is_handed_over(earlier, leaver, substitute)
+  claim later.turns().size == earlier.turns().size
+  claim every at, turn in earlier.turns() {
+    later.turns()[at].span == turn.span
+      and later.turns()[at].interpreter
+        == if turn.interpreter == leaver { substitute } else { turn.interpreter }
+  }
+}

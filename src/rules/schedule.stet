@@ -9,12 +9,18 @@ import ./roster { Roster }
 import ./rotation { InterpreterId, Rotation }
 import ./span { Span }
 
+// Gives someone's place in a proceeding to a substitute.
+pub data HandOver { date: Date, name: Name, substitute: InterpreterId }
+
+pub HandOver is Bytes
+
 // A change holds the team that was chosen and not the request for one, so replay chooses nothing.
 pub type Change =
   | add_interpreter(name: Name, languages: List<Name>)
   | book(date: Date, proceeding: Proceeding)
   | extend(date: Date, name: Name, rotation: Rotation)
   | cancel(date: Date, name: Name)
+  | replace(leaver: InterpreterId, hand_over: HandOver)
 
 pub Change is Bytes { is_saved = true }
 
@@ -25,6 +31,8 @@ pub type Refusal =
   | already_booked(date: Date, existing: Proceeding)
   | not_booked(date: Date, name: Name)
   | not_an_extension(existing: Proceeding)
+  | not_on_team(interpreter: Name, existing: Proceeding)
+  | already_on_team(interpreter: Name, existing: Proceeding)
 
 const empty_day = Day.new()
 
@@ -89,7 +97,7 @@ pub fn Schedule.obstacle(
 ) -> Refusal? {
   claim (result is none) == @can_work(id, date, name, language, span)
 
-  if not 0 <= Int(id) < @roster.interpreters.size { return :not_on_roster(id) }
+  if not @roster.has(id) { return :not_on_roster(id) }
   interpreter = @roster.get(id)
   if not interpreter.speaks(language) { return :does_not_speak(interpreter.name, language) }
   :busy(interpreter.name, try @day(date).clash(id, span, except: name))
@@ -109,6 +117,33 @@ fn Schedule.team_obstacle(
   }
 }
 
+pub spec fn Schedule.can_substitute(self, id: InterpreterId, date: Date, was: Proceeding) -> Bool {
+  not was.rotation.team.members().has(id)
+    and @can_work(id, date, was.name, was.language, was.rotation.span)
+}
+
+// The leaver is on the proceeding's team, and the substitute can take their place.
+pub spec fn Schedule.allows(self, leaver: InterpreterId, hand_over: HandOver) -> Bool {
+  @find(hand_over.date, hand_over.name) is some(was)
+    and was.rotation.team.members().has(leaver)
+    and @can_substitute(hand_over.substitute, hand_over.date, was)
+}
+
+fn Schedule.hand_over_refusal(self, leaver: InterpreterId, hand_over: HandOver) -> Refusal? {
+  claim (result is none) == @allows(leaver, hand_over)
+
+  HandOver { date, name, substitute } = hand_over
+  existing = @find(date, name) else return :not_booked(date, name)
+  Rotation { span, team } = existing.rotation
+  if not @roster.has(leaver) { return :not_on_roster(leaver) }
+  if not team.has(leaver) { return :not_on_team(@roster.get(leaver).name, existing) }
+  if team.has(substitute) {
+    return :already_on_team(@roster.get(substitute).name, existing)
+  }
+
+  @obstacle(substitute, date, existing.name, existing.language, span)
+}
+
 // Returns the reason that `apply` would refuse the change, if there is one.
 pub fn Schedule.refusal(self, change: Change) -> Refusal? {
   match change {
@@ -123,7 +158,12 @@ pub fn Schedule.refusal(self, change: Change) -> Refusal? {
       @team_obstacle(date, existing.name, existing.language, rotation)
     }
     :cancel(date, name) => if @find(date, name) is none { :not_booked(date, name) } else { none }
+    :replace(leaver, hand_over) => @hand_over_refusal(leaver, hand_over)
   }
+}
+
+spec fn HandOver.is_about(self, date: Date, name: Name) -> Bool {
+  @date == date and @name.key == name.key
 }
 
 spec fn Change.is_about(self, date: Date, name: Name) -> Bool {
@@ -132,7 +172,21 @@ spec fn Change.is_about(self, date: Date, name: Name) -> Bool {
     :book(its_date, proceeding) => its_date == date and proceeding.name.key == name.key
     :extend(its_date, its_name, _) | :cancel(its_date, its_name) =>
       its_date == date and its_name.key == name.key
+    :replace(_, hand_over) => hand_over.is_about(date, name)
   }
+}
+
+// The proceeding is as it was earlier, but for who has the leaver's place.
+spec fn Schedule.has_handed_over(
+  self,
+  earlier: Schedule,
+  leaver: InterpreterId,
+  hand_over: HandOver,
+) -> Bool {
+  earlier.find(hand_over.date, hand_over.name) is some(was)
+    and @find(hand_over.date, hand_over.name) is some(now)
+    and now == Proceeding { ..was, rotation: now.rotation }
+    and now.rotation.is_handed_over(was.rotation, leaver, hand_over.substitute)
 }
 
 // This schedule is the earlier one with that change, and nothing else.
@@ -145,6 +199,7 @@ pub spec fn Schedule.is_after(self, earlier: Schedule, change: Change) -> Bool {
       and rotation.extends(was.rotation)
       and @find(date, name) == Proceeding { ..was, rotation }
     :cancel(date, name) => @find(date, name) is none
+    :replace(leaver, hand_over) => @has_handed_over(earlier, leaver, hand_over)
   }
 
   has_change
@@ -172,7 +227,18 @@ pub fn Schedule.apply(edit self, change: Change) fails Refusal {
       day.put(Proceeding { ..existing, rotation })
     }
     :cancel(date, name) => if edit @days.get(date) is some(day) { day.remove(name) }
+    :replace(leaver, hand_over) => @hand_over(leaver, hand_over)
   }
+}
+
+fn Schedule.hand_over(edit self, leaver: InterpreterId, hand_over: HandOver) {
+  proved require @allows(leaver, hand_over)
+  claim @is_after(old self, :replace(leaver, hand_over))
+
+  HandOver { date, name, substitute } = hand_over
+  edit day = @days.get(date) else panic("an unknown proceeding is refused")
+  existing = day.proceedings.get(name.key) else panic("an unknown proceeding is refused")
+  day.put(Proceeding { ..existing, rotation: existing.rotation.handed_over(leaver, substitute) })
 }
 
 // A booking is accepted exactly when its name is unused, and its team speaks the language and is
@@ -206,6 +272,15 @@ pub proof fn fair_extensions_are_accepted(
 
 pub proof fn whatever_is_booked_can_be_canceled(schedule: Schedule, date: Date, name: Name) {
   claim (schedule.refusal(:cancel(date, name)) is none) == (schedule.find(date, name) is not none)
+}
+
+pub proof fn fair_hand_overs_are_accepted(
+  schedule: Schedule,
+  leaver: InterpreterId,
+  hand_over: HandOver,
+) {
+  claim (schedule.refusal(:replace(leaver, hand_over)) is none)
+    == schedule.allows(leaver, hand_over)
 }
 
 // This states the harm minute by minute, with none of the code's tests for an overlap.

@@ -69,3 +69,32 @@ test "two proceedings that look the same in an earlier ledger can each be found"
   expect schedule.as_booked(monday, named("trial")) == pasted
   expect schedule.as_booked(tuesday, named("trial")) == named("trial")
 }
+
+fn trial_to(substitute: InterpreterId) -> HandOver {
+  HandOver { date: monday, name: named("trial"), substitute }
+}
+
+test "a substitute takes the leaver's place in the team" {
+  var schedule = with_trial()
+  schedule.apply(:add_interpreter(named("Cho"), [named("Spanish")]))
+
+  schedule.apply(:replace(ana, trial_to(cho)))
+  expect schedule.find(monday, named("trial")) == in_spanish("trial", hours(9, 12), [cho, ben])
+  schedule.apply(:replace(ben, trial_to(ana)))
+  expect schedule.find(monday, named("trial")) == in_spanish("trial", hours(9, 12), [cho, ana])
+}
+
+test "a substitute is a free speaker from outside the team, and the leaver is on it" {
+  var schedule = with_trial()
+  expect schedule.apply(:replace(ana, trial_to(each(ana, ben)))) fails :already_on_team(_, _)
+  expect schedule.apply(:replace(ana, trial_to(cho))) fails :does_not_speak(_, _)
+  expect schedule.apply(:replace(cho, trial_to(cho))) fails :not_on_team(_, _)
+  expect schedule.apply(:replace(InterpreterId(3), trial_to(cho))) fails :not_on_roster(_)
+
+  schedule.apply(:add_interpreter(named("Cho"), [named("Spanish")]))
+  schedule.apply(:book(monday, in_spanish("plea", Span { start: 719, end: 780 }, [cho])))
+  expect schedule.apply(:replace(ana, trial_to(cho))) fails :busy(_, _)
+
+  schedule.apply(:cancel(monday, named("trial")))
+  expect schedule.apply(:replace(ana, trial_to(cho))) fails :not_booked(_, _)
+}
