@@ -225,6 +225,45 @@ test "canceling frees the team" with scenarios {
   })
 }
 
+test "a substitute works the turns of whoever they replace" with scenarios {
+  in_court(() => {
+    _ = output_of(booking("trial", "09:00", "11:01"))
+    _ = output_of("add Dee Spanish")
+    _ = output_of("add Eve Spanish")
+    expect output_of("replace 2027-01-11 TRIAL ben --dry-run")
+      == "Not saved: Dee replaces Ben in trial (Spanish, room 4B) on 2027-01-11, 09:00-11:01\n"
+    expect output_of("replace 2027-01-11 trial Ben --with eve") == """
+      Eve replaces Ben in trial (Spanish, room 4B) on 2027-01-11, 09:00-11:01
+        09:00-09:30  Ana
+        09:30-10:00  Eve
+        10:00-10:30  Ana
+        10:30-11:00  Eve
+        11:00-11:01  Ana
+
+      """
+    expect output_of("replace 2027-01-11 trial Ana").starts_with("Ben replaces Ana")
+  })
+}
+
+test "a refused replacement says why, and changes nothing" with scenarios {
+  in_court(() => {
+    _ = output_of(booking("trial", "09:00", "12:00"))
+    before = output_of("day 2027-01-11")
+
+    trial = "replace 2027-01-11 trial"
+    expect complaint(1, "{trial} Ana")
+      == "there's no substitute for Ana in trial (Spanish, room 4B) on 2027-01-11, 09:00-12:00"
+    expect complaint(1, "{trial} Cho") == "Cho isn't assigned to trial"
+    expect complaint(1, "{trial} Zed") == "Zed isn't on the roster"
+    expect complaint(1, "{trial} Ana --with Zed") == "Zed isn't on the roster"
+    expect complaint(1, "{trial} Ana --with Ana") == "Ana is already assigned to trial"
+    expect complaint(1, "{trial} Ana --with Ben") == "Ben is already assigned to trial"
+    expect complaint(1, "{trial} Ana --with Cho") == "Cho doesn't speak Spanish"
+    expect complaint(1, "replace 2027-01-12 trial Ana") == "trial isn't booked on 2027-01-12"
+    expect output_of("day 2027-01-11") == before
+  })
+}
+
 test "a proceeding whose name was pasted is found when it's typed" with scenarios {
   pasted = each("CR-7\u{200b}", "CR\u{2013}7")
   in_court(() => {

@@ -5,12 +5,14 @@ import time { Date }
 import engine/ledger { Booking, Ledger, StorageError }
 import rules/day { Proceeding }
 import rules/name { Name }
-import rules/schedule { Change, Refusal, Schedule }
+import rules/rotation { InterpreterId }
+import rules/schedule { Change, HandOver, Refusal, Schedule }
 import rules/span { Span }
 import rules/staffing {
   Request, StaffingProblem, extension, is_fair, plan_booking, plan_extension, starts_with,
 }
-import ./arguments { Book, Command, Extend }
+import rules/substitutes { is_fair_hand_over, plan_replacement }
+import ./arguments { Book, Command, Extend, Replace }
 import ./sheets
 
 spec fn is_meant_to_save(command: Command) -> Bool {
@@ -18,6 +20,7 @@ spec fn is_meant_to_save(command: Command) -> Bool {
     :add(_, _) | :cancel(_, _) => true
     :book(_, _, options) => not options.dry_run
     :extend(_, _, options) => not options.dry_run
+    :replace(_, _, _, options) => not options.dry_run
     :interpreters | :day(_, _) => false
   }
 }
@@ -54,6 +57,13 @@ spec fn carries_out(schedule: Schedule, change: Change, command: Command) -> Boo
         rotation.team is :pair(_, second) and schedule.roster.find(partner.name) == second
       }
     :cancel(date, typed) => change == :cancel(date, schedule.as_booked(date, typed.name))
+    :replace(date, typed, who, options) => change is :replace(leaver, hand_over)
+      and schedule.roster.find(who.name) == leaver
+      and hand_over.date == date
+      and hand_over.name == schedule.as_booked(date, typed.name)
+      and if options.substitute is some(other) {
+        schedule.roster.find(other.name) == hand_over.substitute
+      }
     :interpreters | :day(_, _) => false
   }
 }
@@ -93,6 +103,8 @@ spec fn is_fairly_staffed(schedule: Schedule, change: Change, command: Command) 
           rotation.team.members(),
         )
     }
+    (:replace(_, _, _, options), :replace(_, hand_over)) =>
+      options.substitute is not none or is_fair_hand_over(schedule, hand_over)
     else => true
   }
 }
@@ -120,6 +132,7 @@ pub fn run(folder: Path, command: Command) -> Text fails Refusal | StaffingProbl
     :book(date, typed, options) => book(folder, date, typed.name, options)
     :extend(date, typed, options) => extend(folder, date, typed.name, options)
     :cancel(date, typed) => cancel(folder, date, typed.name)
+    :replace(date, typed, who, options) => replace_one(folder, date, typed.name, who.name, options)
     :day(date, options) => show_day(folder, date, options.interpreter?.name)
   }
 }
@@ -170,9 +183,30 @@ fn cancel(folder: Path, date: Date, typed: Name) -> Text {
   sheets.cancellation(ledger.hold(:cancel(date, name)).commit().schedule().roster, date, proceeding)
 }
 
+fn interpreter_named(schedule: Schedule, name: Name) -> InterpreterId {
+  schedule.roster.find(name) else fail StaffingProblem.unknown_interpreter(name)
+}
+
+fn replace_one(folder: Path, date: Date, typed: Name, who: Name, options: Replace) -> Text {
+  ledger = Ledger.open(folder)
+  name = ledger.schedule().as_booked(date, typed)
+  leaver = interpreter_named(ledger.schedule(), who)
+  hand_over = if options.substitute is some(other) {
+    HandOver { date, name, substitute: interpreter_named(ledger.schedule(), other.name) }
+  } else {
+    plan_replacement(ledger.schedule(), date, name, leaver)
+  }
+
+  booking = ledger.hold(:replace(leaver, hand_over))
+  if options.dry_run {
+    return sheets.proposed_hand_over(booking.cancel().schedule(), leaver, hand_over)
+  }
+
+  sheets.hand_over(booking.commit().schedule(), leaver, hand_over)
+}
+
 fn show_day(folder: Path, date: Date, only: Name?) -> Text {
   ledger = Ledger.open(folder)
   name = only else return sheets.whole_day(ledger.schedule(), date)
-  id = ledger.schedule().roster.find(name) else fail StaffingProblem.unknown_interpreter(name)
-  sheets.one_day(ledger.schedule(), date, id)
+  sheets.one_day(ledger.schedule(), date, interpreter_named(ledger.schedule(), name))
 }

@@ -44,6 +44,7 @@ type Step =
   | book(Weekday, Case, Time, Time, Language, Wanted, is_dry_run: Bool)
   | extend(Weekday, Case, Time, Person?, is_dry_run: Bool)
   | cancel(Weekday, Case)
+  | replace(Weekday, Case, leaver: Person, substitute: Person?, is_dry_run: Bool)
 
 data Hearing {
   day: Weekday,
@@ -100,6 +101,19 @@ fn Model.position(self, day: Weekday, case: Case) -> Int? {
   @hearings.find_where(each => each.day == day and each.case == case)
 }
 
+// Returns what the hand-over prints, or none if it can't be done.
+fn Model.hand_over(edit self, at: Int, leaver: Person, wanted: Person?, is_dry_run: Bool) -> Text? {
+  hearing = copy @hearings[at]
+  place = try hearing.team.find(leaver)
+  free = @people().filter(person => @can_work(person, hearing) and not hearing.team.has(person))
+  allowed = free.filter(person => wanted is none or wanted == person)
+  substitute = try allowed.min_by(person => @minutes_at_work(person, hearing.day, 0, 1440))
+  @hearings[at].team[place] = substitute
+
+  who = "{substitute.name} replaces {leaver.name} in "
+  if is_dry_run { "Not saved: {who}{hearing.heading()}\n" } else { who + @hearings[at].rotation() }
+}
+
 // Returns what the step prints, or none if it has to be refused.
 fn Model.carry_out(edit self, step: Step) -> Text? {
   match step {
@@ -129,6 +143,12 @@ fn Model.carry_out(edit self, step: Step) -> Text? {
     :cancel(day, case) => {
       hearing = @hearings.remove(try @position(day, case))
       "Canceled {hearing.heading()}, which frees {hearing.team_names()}\n"
+    }
+    :replace(day, case, leaver, wanted, is_dry_run) => {
+      var later = copy self
+      printed = try later.hand_over(try @position(day, case), leaver, wanted, is_dry_run)
+      if not is_dry_run { self = later }
+      printed
     }
   }
 }
@@ -247,6 +267,12 @@ fn command_for(step: Step, spelling: Spelling = :plain) -> Command {
       },
     )
     :cancel(day, case) => :cancel(day.date, spelling.shouted(case.name))
+    :replace(day, case, leaver, wanted, dry_run) => :replace(
+      day.date,
+      spelling.shouted(case.name),
+      spelling.shouted(leaver.name),
+      Replace { substitute: wanted.map(person => spelling.shouted(person.name)), dry_run },
+    )
   }
 }
 
@@ -314,6 +340,22 @@ test "every team that can be asked for agrees with the model" {
   compare(edit model, :cancel(:mon, :c))
   for is_dry_run in [true, false] {
     compare(edit model, :extend(:mon, :a, :t1101, second, is_dry_run))
+  }
+}
+
+test "every replacement that can be asked for agrees with the model" {
+  var model = opened_court()
+  compare(edit model, :add(:dee, :spanish, :korean))
+  compare(edit model, :add(:ben, :korean, none))
+  if each(false, true) {
+    compare(edit model, :book(:tue, :c, each(Time.t0945, Time.t1100), :t0900, :korean, [], false))
+  }
+
+  (day, case) = each((Weekday.mon, Case.a), (Weekday.tue, Case.b))
+  leaver = each(Person.all)
+  wanted: Person? = if each(false, true) { each(Person.all) } else { none }
+  for is_dry_run in [true, false] {
+    compare(edit model, :replace(day, case, leaver, wanted, is_dry_run))
   }
 }
 

@@ -21,6 +21,7 @@ pub type Command =
   | book(date: Date, proceeding: TypedName, Book)  // book a proceeding, and print its turns
   | extend(date: Date, proceeding: TypedName, Extend)  // give a proceeding a later end
   | cancel(date: Date, proceeding: TypedName)  // cancel a proceeding
+  | replace(date: Date, proceeding: TypedName, name: TypedName, Replace)  // bring in a substitute
   | day(date: Date, ShowDay)  // print each interpreter's day, with their turns
 
 pub data Book {
@@ -47,6 +48,13 @@ pub data Extend {
 }
 
 pub Extend is cli.Cli { to as "--to HH:MM", partner as "--partner NAME" }
+
+pub data Replace {
+  substitute: TypedName?,  // who takes their place
+  dry_run: Bool,           // say who would take it, and change nothing
+}
+
+pub Replace is cli.Cli { substitute as "--with OTHER" }
 
 pub data ShowDay {
   interpreter: TypedName?,  // print only this interpreter's day

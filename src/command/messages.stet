@@ -4,7 +4,7 @@ pub module
 import engine/ledger { StorageError }
 import rules/schedule { Refusal }
 import rules/staffing { StaffingProblem }
-import ./sheets { times }
+import ./sheets { heading, times }
 
 pub fn refusal(reason: Refusal) -> Text {
   match reason {
@@ -33,6 +33,10 @@ pub fn staffing_problem(problem: StaffingProblem) -> Text {
     :too_few_free(language, span, needed, free) => {
       need = needed.with_noun("interpreter", "interpreters")
       "{times(span)} needs {need} for {language.text}, and {free} can be there for all of it"
+    }
+    :no_substitute(leaver, work) => {
+      headings = work.map(((date, proceeding)) => heading(date, proceeding))
+      "there's no substitute for {leaver.text} in {headings.join("; ")}"
     }
   }
 }

@@ -4,7 +4,7 @@ import rules/day { Proceeding }
 import rules/name { Name }
 import rules/roster { Interpreter, Roster }
 import rules/rotation { InterpreterId }
-import rules/schedule { Schedule }
+import rules/schedule { HandOver, Schedule }
 import rules/span { Minute, Span }
 
 pub fn clock_time(minute: Minute) -> Text {
@@ -30,7 +30,7 @@ fn title(proceeding: Proceeding) -> Text {
   "{proceeding.name.text} ({proceeding.language.text}, room {proceeding.room.text})"
 }
 
-fn heading(date: Date, proceeding: Proceeding) -> Text {
+pub fn heading(date: Date, proceeding: Proceeding) -> Text {
   "{title(proceeding)} on {date}, {times(proceeding.rotation.span)}"
 }
 
@@ -54,6 +54,22 @@ pub fn rotation(schedule: Schedule, date: Date, name: Name) -> Text {
   }
 
   text
+}
+
+fn replaces(listed: Roster, leaver: InterpreterId, substitute: InterpreterId) -> Text {
+  "{listed.get(substitute).name.text} replaces {listed.get(leaver).name.text} in "
+}
+
+// Like `proposal`, this leaves out the turns.
+pub fn proposed_hand_over(schedule: Schedule, leaver: InterpreterId, planned: HandOver) -> Text {
+  HandOver { date, name, substitute } = planned
+  proceeding = schedule.find(date, name) else panic("the proceeding is booked")
+  "Not saved: {replaces(schedule.roster, leaver, substitute)}{heading(date, proceeding)}\n"
+}
+
+// The schedule has to be the one after the hand-over.
+pub fn hand_over(schedule: Schedule, leaver: InterpreterId, done: HandOver) -> Text {
+  replaces(schedule.roster, leaver, done.substitute) + rotation(schedule, done.date, done.name)
 }
 
 // Returns a sheet for each interpreter who has work, in the roster's order.

@@ -18,6 +18,7 @@ pub type StaffingProblem =
   | named_twice(Name)
   | too_many_named(needed: Int)
   | too_few_free(language: Name, span: Span, needed: Int, free: Int)
+  | no_substitute(leaver: Name, work: List<(Date, Proceeding)>)
 
 pub spec fn can_take(schedule: Schedule, request: Request, id: InterpreterId) -> Bool {
   schedule.can_work(id, request.date, request.name, request.language, request.span)
@@ -210,7 +211,7 @@ fn obstacle(schedule: Schedule, request: Request, id: InterpreterId) -> Refusal?
   schedule.obstacle(id, request.date, request.name, request.language, request.span)
 }
 
-fn available_interpreters(schedule: Schedule, request: Request) -> List<InterpreterId> {
+internal fn available_interpreters(schedule: Schedule, request: Request) -> List<InterpreterId> {
   claim every id: InterpreterId { result.has(id) == can_take(schedule, request, id) }
   claim every a in 0..result.size {
     every b in 0..a { Int(result[b]) < Int(result[a]) }
@@ -220,7 +221,7 @@ fn available_interpreters(schedule: Schedule, request: Request) -> List<Interpre
   everyone.filter(id => obstacle(schedule, request, id) is none)
 }
 
-fn booked_minutes(day: Day, id: InterpreterId) -> Int {
+internal fn booked_minutes(day: Day, id: InterpreterId) -> Int {
   claim result == workload(day, id)
 
   var minutes = 0
