@@ -1,5 +1,6 @@
 // Helpers that the tests share.
 import time { Date }
+import ./absence { Period }
 import ./day { Proceeding }
 import ./name { Name }
 import ./rotation { InterpreterId, Rotation }
@@ -17,6 +18,10 @@ pub const cho = InterpreterId(2)
 pub fn named(text: Str) -> Name { Name.of(text) else panic("a test's names are valid") }
 
 pub fn hours(from: Int, to: Int) -> Span { Span { start: from * 60, end: to * 60 } }
+
+pub fn period_of(first: Date, last: Date, span: Span) -> Period {
+  Period { first: first.day_number(), last: last.day_number(), hours: span }
+}
 
 pub fn rotation_of(span: Span, members: [InterpreterId]) -> Rotation {
   Rotation.of(span, members) else panic("a test's teams fit")

@@ -1,0 +1,53 @@
+import ./examples { ana, ben, hours, monday, period_of, tuesday }
+
+test "stretches that overlap or touch are joined" {
+  var absences = Absences.new()
+  for span in [hours(13, 24), hours(9, 10), hours(14, 15), hours(8, 9)] {
+    absences.add(ana, period_of(monday, monday, span))
+  }
+
+  expect absences.stretches(ana, monday) == [hours(8, 10), hours(13, 24)]
+  expect absences.stretches(ana, tuesday).is_empty() and absences.stretches(ben, monday).is_empty()
+}
+
+test "an hour can be cleared from the middle of an absence that never ends" {
+  var absences = Absences.new()
+  absences.add(ana, period_of(monday, last_date, hours(0, 24)))
+  absences.clear(ana, period_of(tuesday, tuesday, hours(9, 10)))
+
+  expect absences.stretches(ana, tuesday) == [hours(0, 9), hours(10, 24)]
+  expect absences.stretches(ana, each(monday, last_date)) == [hours(0, 24)]
+  expect not absences.overlaps(ana, tuesday, hours(9, 10))
+  expect absences.overlaps(ana, tuesday, Span { start: 540, end: 601 })
+}
+
+// Six dates and six hours, so that periods often meet.
+type Point = Int where 0 <= it <= 5
+
+data Mark { is_away: Bool, dates: (Point, Point), hours: (Point, Point) }
+
+fn date_at(point: Int) -> Date { monday.plus_days(point) else panic("the date is in range") }
+
+fn in_order(ends: (Point, Point)) -> (Int, Int) { (min(ends.0, ends.1), max(ends.0, ends.1)) }
+
+test "each hour is as it was last marked" (marks: List<Mark>) {
+  var absences = Absences.new(), grid = [[false; 6]; 6]
+  for mark in marks {
+    (first, last) = in_order(mark.dates)
+    (from, through) = in_order(mark.hours)
+    period = period_of(date_at(first), date_at(last), hours(from, through + 1))
+    if mark.is_away { absences.add(ana, period) } else { absences.clear(ana, period) }
+    for day in first..=last {
+      for hour in from..=through { grid[day][hour] = mark.is_away }
+    }
+  }
+
+  for day, row in grid {
+    stretches = absences.stretches(ana, date_at(day))
+    for hour, is_away in row {
+      span = hours(hour, hour + 1)
+      expect absences.overlaps(ana, date_at(day), span) == is_away
+      expect stretches.any(stretch => stretch.overlaps(span)) == is_away
+    }
+  }
+}
