@@ -80,7 +80,7 @@ spec fn adds_no_lookalike(schedule: Schedule, change: Change) -> Bool {
     :book(date, booked) => every _, other in schedule.day(date).proceedings {
       not other.name.looks_like(booked.name)
     }
-    :extend(_, _, _) | :cancel(_, _) | :replace(_, _) => true
+    :extend(_, _, _) | :cancel(_, _) | :replace(_, _) | :away(_, _, _) | :back(_, _) => true
   }
 }
 

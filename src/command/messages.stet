@@ -4,7 +4,7 @@ pub module
 import engine/ledger { StorageError }
 import rules/schedule { Refusal }
 import rules/staffing { StaffingProblem }
-import ./sheets { heading, times }
+import ./sheets { all_times, heading, times }
 
 pub fn refusal(reason: Refusal) -> Text {
   match reason {
@@ -21,6 +21,9 @@ pub fn refusal(reason: Refusal) -> Text {
       "{interpreter.text} isn't assigned to {existing.name.text}"
     :already_on_team(interpreter, existing) =>
       "{interpreter.text} is already assigned to {existing.name.text}"
+    :away(interpreter, date, stretches) =>
+      "{interpreter.text} is away on {date}, {all_times(stretches)}"
+    :wrong_hand_overs(leaver) => "the hand-overs don't match the work that {leaver.text} would miss"
   }
 }
 

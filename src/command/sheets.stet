@@ -13,6 +13,8 @@ pub fn clock_time(minute: Minute) -> Text {
 
 pub fn times(span: Span) -> Text { "{clock_time(span.start)}-{clock_time(span.end)}" }
 
+pub fn all_times(spans: [Span]) -> Text { spans.map(span => times(span)).join(", ") }
+
 pub fn interpreter(listed: Interpreter) -> Text {
   languages = listed.languages.map(language => language.text).join(", ")
   "{listed.name.text}: {languages}\n"

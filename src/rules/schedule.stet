@@ -3,6 +3,7 @@ pub module
 
 import bytes { Bytes }
 import time { Date }
+import ./absence { Absences, Period }
 import ./day { Day, Proceeding }
 import ./name { Name }
 import ./roster { Roster }
@@ -15,12 +16,15 @@ pub data HandOver { date: Date, name: Name, substitute: InterpreterId }
 pub HandOver is Bytes
 
 // A change holds the team that was chosen and not the request for one, so replay chooses nothing.
+// An absence and its hand-overs are one change, so a crash can't part them.
 pub type Change =
   | add_interpreter(name: Name, languages: List<Name>)
   | book(date: Date, proceeding: Proceeding)
   | extend(date: Date, name: Name, rotation: Rotation)
   | cancel(date: Date, name: Name)
   | replace(leaver: InterpreterId, hand_over: HandOver)
+  | away(leaver: InterpreterId, period: Period, hand_overs: List<HandOver>)
+  | back(interpreter: InterpreterId, period: Period)
 
 pub Change is Bytes { is_saved = true }
 
@@ -33,10 +37,16 @@ pub type Refusal =
   | not_an_extension(existing: Proceeding)
   | not_on_team(interpreter: Name, existing: Proceeding)
   | already_on_team(interpreter: Name, existing: Proceeding)
+  | away(interpreter: Name, date: Date, stretches: List<Span>)
+  | wrong_hand_overs(leaver: Name)
 
 const empty_day = Day.new()
 
-pub type Schedule { pub readonly roster: Roster, days: Map<Date, Day> }
+pub type Schedule {
+  pub readonly roster: Roster,
+  pub readonly absences: Absences,
+  days: Map<Date, Day>,
+}
   // Everyone who is assigned speaks the proceeding's language.
   claim every _, day in @days {
     every _, proceeding in day.proceedings {
@@ -46,7 +56,18 @@ pub type Schedule { pub readonly roster: Roster, days: Map<Date, Day> }
     }
   }
 
-pub fn Schedule.new() -> Schedule { Schedule { roster: Roster.new(), days: Map() } }
+  // Nobody is assigned to a proceeding that overlaps their time away.
+  claim every date, day in @days {
+    every _, proceeding in day.proceedings {
+      every member in proceeding.rotation.team.members() {
+        @absences.leaves_free(member, date, proceeding.rotation.span)
+      }
+    }
+  }
+
+pub fn Schedule.new() -> Schedule {
+  Schedule { roster: Roster.new(), absences: Absences.new(), days: Map() }
+}
 
 pub fn Schedule.day(self, date: Date) -> read Day { @days.get(date) else empty_day }
 
@@ -68,8 +89,37 @@ pub fn Schedule.as_booked(self, date: Date, typed: Name) -> Name {
   typed.as_known(@day(date).proceedings.values().map(proceeding => proceeding.name))
 }
 
-// The interpreter speaks the language, and no proceeding but the one called `name` needs them at
-// any time in the span.
+// Returns the interpreter's proceedings that overlap the period, in order of date and start.
+pub fn Schedule.work_during(self, id: InterpreterId, period: Period) -> List<(Date, Proceeding)> {
+  claim every date: Date, proceeding: Proceeding {
+    result.has((date, proceeding))
+      == (@find(date, proceeding.name) == proceeding
+        and proceeding.rotation.team.members().has(id)
+        and period.overlaps(date, proceeding.rotation.span))
+  }
+
+  claim every later in 0..result.size {
+    every earlier in 0..later { comes_before(result[earlier], result[later]) }
+  }
+
+  var work = List<(Date, Proceeding)>()
+  for date, day in @days {
+    if not period.has_date(date) { continue }
+    for _, proceeding in day.proceedings {
+      if proceeding.occupies(id, period.hours) { work.push((date, proceeding)) }
+    }
+  }
+
+  work.sorted_by(((date, proceeding)) => (date.day_number(), proceeding.rotation.span.start))
+}
+
+spec fn comes_before(one: (Date, Proceeding), other: (Date, Proceeding)) -> Bool {
+  one.0.is_before(other.0)
+    or (one.0 == other.0 and one.1.rotation.span.end <= other.1.rotation.span.start)
+}
+
+// The interpreter speaks the language, and at no time in the span are they away, or needed by a
+// proceeding but the one called `name`.
 pub spec fn Schedule.can_work(
   self,
   id: InterpreterId,
@@ -78,12 +128,14 @@ pub spec fn Schedule.can_work(
   language: Name,
   span: Span,
 ) -> Bool {
-  @roster.speaks(id, language) and every key, other in @day(date).proceedings {
-    key == name.key
-      or not other.rotation.team.members().has(id)
-      or other.rotation.span.end <= span.start
-      or span.end <= other.rotation.span.start
-  }
+  @roster.speaks(id, language)
+    and @absences.leaves_free(id, date, span)
+    and every key, other in @day(date).proceedings {
+      key == name.key
+        or not other.rotation.team.members().has(id)
+        or other.rotation.span.end <= span.start
+        or span.end <= other.rotation.span.start
+    }
 }
 
 // Returns the reason that an interpreter can't work the proceeding called `name`, if there is one.
@@ -99,6 +151,10 @@ pub fn Schedule.obstacle(
 
   if not @roster.has(id) { return :not_on_roster(id) }
   interpreter = @roster.get(id)
+  if @absences.overlaps(id, date, span) {
+    return :away(interpreter.name, date, @absences.stretches(id, date))
+  }
+
   if not interpreter.speaks(language) { return :does_not_speak(interpreter.name, language) }
   :busy(interpreter.name, try @day(date).clash(id, span, except: name))
 }
@@ -144,6 +200,43 @@ fn Schedule.hand_over_refusal(self, leaver: InterpreterId, hand_over: HandOver) 
   @obstacle(substitute, date, existing.name, existing.language, span)
 }
 
+// There's a hand-over for each of the leaver's proceedings in the period, in order, and no other.
+pub spec fn Schedule.clears(
+  self,
+  leaver: InterpreterId,
+  period: Period,
+  hand_overs: [HandOver],
+) -> Bool {
+  work = @work_during(leaver, period)
+  hand_overs.size == work.size and every at, hand_over in hand_overs {
+    hand_over.is_about(work[at].0, work[at].1.name) and @allows(leaver, hand_over)
+  }
+}
+
+// The leaver's proceedings don't overlap, so no hand-over can get in the way of a later one.
+fn Schedule.absence_refusal(
+  self,
+  leaver: InterpreterId,
+  period: Period,
+  hand_overs: [HandOver],
+) -> Refusal? {
+  claim (result is none) == (@roster.has(leaver) and @clears(leaver, period, hand_overs))
+
+  if not @roster.has(leaver) { return :not_on_roster(leaver) }
+  work = @work_during(leaver, period)
+  if hand_overs.size != work.size { return :wrong_hand_overs(@roster.get(leaver).name) }
+  for at, hand_over in hand_overs {
+    (date, proceeding) = work[at]
+    if hand_over.date != date or hand_over.name.key != proceeding.name.key {
+      return :wrong_hand_overs(@roster.get(leaver).name)
+    }
+
+    if @hand_over_refusal(leaver, hand_over) is some(reason) { return reason }
+  }
+
+  none
+}
+
 // Returns the reason that `apply` would refuse the change, if there is one.
 pub fn Schedule.refusal(self, change: Change) -> Refusal? {
   match change {
@@ -159,6 +252,8 @@ pub fn Schedule.refusal(self, change: Change) -> Refusal? {
     }
     :cancel(date, name) => if @find(date, name) is none { :not_booked(date, name) } else { none }
     :replace(leaver, hand_over) => @hand_over_refusal(leaver, hand_over)
+    :away(leaver, period, hand_overs) => @absence_refusal(leaver, period, hand_overs)
+    :back(id, _) => if @roster.has(id) { none } else { :not_on_roster(id) }
   }
 }
 
@@ -168,11 +263,12 @@ spec fn HandOver.is_about(self, date: Date, name: Name) -> Bool {
 
 spec fn Change.is_about(self, date: Date, name: Name) -> Bool {
   match self {
-    :add_interpreter(_, _) => false
+    :add_interpreter(_, _) | :back(_, _) => false
     :book(its_date, proceeding) => its_date == date and proceeding.name.key == name.key
     :extend(its_date, its_name, _) | :cancel(its_date, its_name) =>
       its_date == date and its_name.key == name.key
     :replace(_, hand_over) => hand_over.is_about(date, name)
+    :away(_, _, hand_overs) => any hand_over in hand_overs { hand_over.is_about(date, name) }
   }
 }
 
@@ -200,11 +296,20 @@ pub spec fn Schedule.is_after(self, earlier: Schedule, change: Change) -> Bool {
       and @find(date, name) == Proceeding { ..was, rotation }
     :cancel(date, name) => @find(date, name) is none
     :replace(leaver, hand_over) => @has_handed_over(earlier, leaver, hand_over)
+    :away(leaver, period, hand_overs) => @absences.is_after_marking(
+      earlier.absences,
+      leaver,
+      period,
+      is_away: true,
+    ) and every hand_over in hand_overs { @has_handed_over(earlier, leaver, hand_over) }
+    :back(id, period) => @absences.is_after_marking(earlier.absences, id, period, is_away: false)
   }
 
   has_change
     // Only adding an interpreter changes the roster.
     and (change is :add_interpreter(_, _) or identical(@roster, earlier.roster))
+    // Only `away` and `back` change who is away.
+    and (change is :away(_, _, _) | :back(_, _) or identical(@absences, earlier.absences))
     // No other proceeding is touched.
     and every date: Date, name: Name {
       change.is_about(date, name) or @find(date, name) == earlier.find(date, name)
@@ -228,6 +333,11 @@ pub fn Schedule.apply(edit self, change: Change) fails Refusal {
     }
     :cancel(date, name) => if edit @days.get(date) is some(day) { day.remove(name) }
     :replace(leaver, hand_over) => @hand_over(leaver, hand_over)
+    :away(leaver, period, hand_overs) => {
+      for hand_over in hand_overs { @hand_over(leaver, hand_over) }
+      @absences.add(leaver, period)
+    }
+    :back(id, period) => @absences.clear(id, period)
   }
 }
 
@@ -242,12 +352,13 @@ fn Schedule.hand_over(edit self, leaver: InterpreterId, hand_over: HandOver) {
 }
 
 // A booking is accepted exactly when its name is unused, and its team speaks the language and is
-// free. So the rules above aren't kept by refusing fair bookings.
+// neither booked nor away. So the rules above aren't kept by refusing fair bookings.
 pub proof fn fair_bookings_are_accepted(schedule: Schedule, date: Date, proceeding: Proceeding) {
   claim (schedule.refusal(:book(date, proceeding)) is none)
     == (schedule.find(date, proceeding.name) is none
       and every member in proceeding.rotation.team.members() {
         schedule.roster.speaks(member, proceeding.language)
+          and schedule.absences.leaves_free(member, date, proceeding.rotation.span)
           and every _, other in schedule.day(date).proceedings {
             not other.occupies(member, proceeding.rotation.span)
           }
@@ -299,5 +410,19 @@ pub proof fn nobody_is_in_two_places(
         a == b
       }
     }
+  }
+}
+
+// Whoever is away at some minute has no proceeding then, even one in which it's their partner's
+// turn.
+pub proof fn nobody_is_expected_while_away(
+  schedule: Schedule,
+  date: Date,
+  minute: Int,
+  id: InterpreterId,
+) {
+  require schedule.absences.is_away(id, date, minute)
+  claim every _, proceeding in schedule.day(date).proceedings {
+    not (proceeding.rotation.span.covers(minute) and proceeding.rotation.team.members().has(id))
   }
 }

@@ -1,5 +1,5 @@
 import ./examples {
-  ana, ben, cho, hours, in_spanish, monday, named, rotation_of, small_court, tuesday,
+  ana, ben, cho, hours, in_spanish, monday, named, period_of, rotation_of, small_court, tuesday,
 }
 
 fn with_trial() -> Schedule {
@@ -97,4 +97,47 @@ test "a substitute is a free speaker from outside the team, and the leaver is on
 
   schedule.apply(:cancel(monday, named("trial")))
   expect schedule.apply(:replace(ana, trial_to(cho))) fails :not_booked(_, _)
+}
+
+test "nobody is booked, extended or brought in for time that they're away" {
+  var schedule = with_trial()
+  schedule.apply(:add_interpreter(named("Cho"), [named("Spanish")]))
+  schedule.apply(:away(ben, period_of(monday, tuesday, hours(12, 13)), []))
+  schedule.apply(:away(cho, period_of(monday, monday, Span { start: 719, end: 720 }), []))
+
+  plea = Change.book(tuesday, in_spanish("plea", hours(12, 13), [ben]))
+  longer = rotation_of(Span { start: 540, end: 721 }, [ana, ben])
+  change = each(plea, :extend(monday, named("trial"), longer), :replace(ana, trial_to(cho)))
+  expect schedule.apply(change) fails :away(_, _, _)
+
+  for id in [ben, cho] {
+    schedule.apply(:back(id, period_of(monday, tuesday, hours(11, 13))))
+  }
+
+  schedule.apply(change)
+}
+
+test "an absence comes with a hand-over for each proceeding that it overlaps, and no other" {
+  var schedule = with_trial()
+  schedule.apply(:add_interpreter(named("Cho"), [named("Spanish")]))
+  schedule.apply(:book(monday, in_spanish("plea", hours(13, 14), [ana])))
+  morning = period_of(monday, monday, hours(0, 13))
+  (trial, plea) = (trial_to(cho), HandOver { ..trial_to(cho), name: named("plea") })
+
+  wrong: List<HandOver> = each([], [plea], [trial, plea], [trial, trial])
+  expect schedule.apply(:away(ana, morning, wrong)) fails :wrong_hand_overs(_)
+  expect schedule.apply(:away(ana, morning, [trial_to(ben)])) fails :already_on_team(_, _)
+  expect schedule.absences.stretches(ana, monday).is_empty()
+
+  schedule.apply(:away(ana, morning, [trial]))
+  expect schedule.absences.stretches(ana, monday) == [hours(0, 13)]
+  expect schedule.day(monday).in_order()
+    == [in_spanish("trial", hours(9, 12), [cho, ben]), in_spanish("plea", hours(13, 14), [ana])]
+}
+
+test "only someone on the roster can be away, or back" {
+  var schedule = small_court()
+  (nobody, period) = (InterpreterId(3), period_of(monday, monday, hours(0, 24)))
+  change = each(Change.away(nobody, period, []), Change.back(nobody, period))
+  expect schedule.apply(change) fails :not_on_roster(_)
 }

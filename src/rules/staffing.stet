@@ -189,6 +189,14 @@ fn complete_team(
 
   needed = team_size(request.span)
   if members.size > needed { fail StaffingProblem.too_many_named(needed) }
+
+  // An absence is reported ahead of the other member's obstacle.
+  for member in members {
+    if obstacle(schedule, request, member) is some(reason) and reason is :away(_, _, _) {
+      fail reason
+    }
+  }
+
   for member in members {
     if obstacle(schedule, request, member) is some(reason) { fail reason }
   }
