@@ -104,7 +104,7 @@ spec fn is_fairly_staffed(schedule: Schedule, change: Change, command: Command) 
         )
     }
     (:replace(_, _, _, options), :replace(_, hand_over)) =>
-      options.substitute is not none or is_fair_hand_over(schedule, hand_over)
+      options.substitute is not none or is_fair_hand_over(schedule, [], hand_over)
     else => true
   }
 }
