@@ -3,6 +3,7 @@ pub module
 
 import time { Date }
 import engine/ledger { Booking, Ledger, StorageError }
+import rules/absence { Period }
 import rules/day { Proceeding }
 import rules/name { Name }
 import rules/rotation { InterpreterId }
@@ -11,18 +12,30 @@ import rules/span { Span }
 import rules/staffing {
   Request, StaffingProblem, extension, is_fair, plan_booking, plan_extension, starts_with,
 }
-import rules/substitutes { is_fair_hand_over, plan_replacement }
-import ./arguments { Book, Command, Extend, Replace }
+import rules/substitutes { are_fair_hand_overs, is_fair_hand_over, plan_absence, plan_replacement }
+import ./arguments { Away, Book, Command, Extend, Replace, When }
 import ./sheets
 
 spec fn is_meant_to_save(command: Command) -> Bool {
   match command {
-    :add(_, _) | :cancel(_, _) => true
+    :add(_, _) | :cancel(_, _) | :back(_, _) => true
     :book(_, _, options) => not options.dry_run
     :extend(_, _, options) => not options.dry_run
     :replace(_, _, _, options) => not options.dry_run
+    :away(_, _, options) => not options.dry_run
     :interpreters | :day(_, _) => false
   }
+}
+
+// The period has just the dates and hours that were typed.
+spec fn is_as_typed(period: Period, when: When) -> Bool {
+  period.hours.start == when.from.minute
+    and period.hours.end == when.to.minute
+    and every date: Date {
+      period.has_date(date)
+        == (not date.is_before(when.date)
+          and (when.for_good or not (when.until else when.date).is_before(date)))
+    }
 }
 
 // The change has all that was typed in the command.
@@ -64,6 +77,12 @@ spec fn carries_out(schedule: Schedule, change: Change, command: Command) -> Boo
       and if options.substitute is some(other) {
         schedule.roster.find(other.name) == hand_over.substitute
       }
+    :away(who, when, _) => change is :away(leaver, period, _)
+      and schedule.roster.find(who.name) == leaver
+      and is_as_typed(period, when)
+    :back(who, when) => change is :back(id, period)
+      and schedule.roster.find(who.name) == id
+      and is_as_typed(period, when)
     :interpreters | :day(_, _) => false
   }
 }
@@ -105,6 +124,7 @@ spec fn is_fairly_staffed(schedule: Schedule, change: Change, command: Command) 
     }
     (:replace(_, _, _, options), :replace(_, hand_over)) =>
       options.substitute is not none or is_fair_hand_over(schedule, [], hand_over)
+    (_, :away(_, _, hand_overs)) => are_fair_hand_overs(schedule, hand_overs)
     else => true
   }
 }
@@ -133,6 +153,8 @@ pub fn run(folder: Path, command: Command) -> Text fails Refusal | StaffingProbl
     :extend(date, typed, options) => extend(folder, date, typed.name, options)
     :cancel(date, typed) => cancel(folder, date, typed.name)
     :replace(date, typed, who, options) => replace_one(folder, date, typed.name, who.name, options)
+    :away(who, when, options) => away(folder, who.name, when, options)
+    :back(who, when) => back(folder, who.name, when)
     :day(date, options) => show_day(folder, date, options.interpreter?.name)
   }
 }
@@ -203,6 +225,30 @@ fn replace_one(folder: Path, date: Date, typed: Name, who: Name, options: Replac
   }
 
   sheets.hand_over(booking.commit().schedule(), leaver, hand_over)
+}
+
+fn away(folder: Path, who: Name, when: When, options: Away) -> Text {
+  ledger = Ledger.open(folder)
+  leaver = interpreter_named(ledger.schedule(), who)
+  hand_overs = plan_absence(ledger.schedule(), leaver, when.period())
+  first_line = "{ledger.schedule().roster.get(leaver).name.text} is away {when}\n"
+
+  booking = ledger.hold(:away(leaver, when.period(), hand_overs))
+  if options.dry_run {
+    unchanged = booking.cancel()
+    lines = hand_overs.map(each => sheets.proposed_hand_over(unchanged.schedule(), leaver, each))
+    return "Not saved: " + first_line + lines.join("")
+  }
+
+  saved = booking.commit()
+  first_line + hand_overs.map(each => sheets.hand_over(saved.schedule(), leaver, each)).join("")
+}
+
+fn back(folder: Path, who: Name, when: When) -> Text {
+  ledger = Ledger.open(folder)
+  id = interpreter_named(ledger.schedule(), who)
+  saved = ledger.hold(:back(id, when.period())).commit()
+  "{saved.schedule().roster.get(id).name.text} is back {when}\n"
 }
 
 fn show_day(folder: Path, date: Date, only: Name?) -> Text {

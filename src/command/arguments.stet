@@ -3,8 +3,9 @@ pub module
 
 import cli
 import time { Date }
+import rules/absence { Period, last_date }
 import rules/name { Name }
-import rules/span { Minute }
+import rules/span { Minute, Span }
 import ./sheets
 
 // Keeps a courthouse's interpreter assignments.
@@ -22,6 +23,8 @@ pub type Command =
   | extend(date: Date, proceeding: TypedName, Extend)  // give a proceeding a later end
   | cancel(date: Date, proceeding: TypedName)  // cancel a proceeding
   | replace(date: Date, proceeding: TypedName, name: TypedName, Replace)  // bring in a substitute
+  | away(name: TypedName, When, Away)  // mark an interpreter away, and hand over their work
+  | back(name: TypedName, When)  // clear some of an interpreter's time away
   | day(date: Date, ShowDay)  // print each interpreter's day, with their turns
 
 pub data Book {
@@ -55,6 +58,47 @@ pub data Replace {
 }
 
 pub Replace is cli.Cli { substitute as "--with OTHER" }
+
+pub data When {
+  date: Date,
+  until: Date?,                                // every date through this one
+  for_good: Bool,                              // every date from DATE on
+  from: ClockTime = ClockTime { minute: 0 },   // when it starts, on each date
+  to: ClockTime = ClockTime { minute: 1440 },  // when it ends, on each date
+}
+  where from.minute < to.minute, "--to has to be later than --from, on a 24-hour clock",
+    until is none or not for_good, "--until can't be given with --for-good",
+    not (until else date).is_before(date), "--until can't be before DATE"
+
+pub When is cli.Cli {
+  date as "DATE", until as "--until DATE", from as "--from HH:MM", to as "--to HH:MM"
+}
+
+pub fn When.period(self) -> Period {
+  last = if @for_good { last_date } else { @until else @date }
+  hours = Span { start: @from.minute, end: @to.minute }
+  Period { first: @date.day_number(), last: last.day_number(), hours }
+}
+
+pub When is Shown {
+  fn text(self) -> Text {
+    dates = if @for_good {
+      "from {@date} for good"
+    } else if @until is some(last) and last != @date {
+      "from {@date} to {last}"
+    } else {
+      "on {@date}"
+    }
+
+    "{dates}, {sheets.times(@period().hours)}"
+  }
+}
+
+pub data Away {
+  dry_run: Bool,  // say who would take over, and change nothing
+}
+
+pub Away is cli.Cli
 
 pub data ShowDay {
   interpreter: TypedName?,  // print only this interpreter's day
