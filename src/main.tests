@@ -348,6 +348,67 @@ test "someone who is away isn't chosen, and asking for them says why not" with s
   })
 }
 
+test "absences are shown on a sheet, and on the roster for a date" with scenarios {
+  in_court(() => {
+    for hours in ["--from 15:00", "--from 09:00 --to 10:00", "--from 13:00 --to 15:00"] {
+      _ = output_of("away Ben 2027-01-11 {hours}")
+    }
+
+    expect output_of("day 2027-01-11") == "Nothing is booked on 2027-01-11\n"
+    expect output_of("day 2027-01-11 --interpreter Ben")
+      == "Ben, 2027-01-11\n  nothing is booked\n  09:00-10:00  away\n  13:00-24:00  away\n"
+    expect output_of("interpreters --on 2027-01-11")
+      == "Ana: Spanish\nBen: Spanish, Korean (away 09:00-10:00, 13:00-24:00)\nCho: Korean\n"
+    expect output_of(each("interpreters", "interpreters --on 2027-01-12"))
+      == "Ana: Spanish\nBen: Spanish, Korean\nCho: Korean\n"
+  })
+}
+
+test "someone who is back for part of an absence can stand in then" with scenarios {
+  on_machine(() => {
+    for name in ["Ana", "Ben", "Cy"] {
+      expect output_of("add {name} Spanish") == "{name}: Spanish\n"
+    }
+
+    heading = "CR-1 (Spanish, room 4B) on 2027-01-11, 09:00-11:15"
+    expect output_of(booking("CR-1", "09:00", "11:15"))
+      == "Booked {heading}\n{five_turns("Ana", "Ben")}"
+    expect output_of("away ana 2027-01-08 --until 2027-01-12 --from 08:00 --to 14:00")
+      == "Ana is away from 2027-01-08 to 2027-01-12, 08:00-14:00\n"
+        + "Cy replaces Ana in {heading}\n{five_turns("Cy", "Ben")}"
+    expect output_of("back Ana 2027-01-11 --from 09:00 --to 11:15")
+      == "Ana is back on 2027-01-11, 09:00-11:15\n"
+    expect output_of("replace 2027-01-11 cr-1 Ben")
+      == "Ana replaces Ben in {heading}\n{five_turns("Cy", "Ana")}"
+    expect output_of("day 2027-01-11") == """
+      Ana, 2027-01-11
+        08:00-09:00  away
+        09:00-11:15  CR-1 (Spanish, room 4B), with Cy
+          turn 09:30-10:00
+          turn 10:30-11:00
+        11:15-14:00  away
+
+      Cy, 2027-01-11
+        09:00-11:15  CR-1 (Spanish, room 4B), with Ana
+          turn 09:00-09:30
+          turn 10:00-10:30
+          turn 11:00-11:15
+
+      """
+  })
+}
+
+fn five_turns(first: Str, second: Str) -> Text {
+  """
+      09:00-09:30  {first}
+      09:30-10:00  {second}
+      10:00-10:30  {first}
+      10:30-11:00  {second}
+      11:00-11:15  {first}
+
+    """
+}
+
 test "a proceeding whose name was pasted is found when it's typed" with scenarios {
   pasted = each("CR-7\u{200b}", "CR\u{2013}7")
   in_court(() => {

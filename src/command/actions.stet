@@ -23,7 +23,7 @@ spec fn is_meant_to_save(command: Command) -> Bool {
     :extend(_, _, options) => not options.dry_run
     :replace(_, _, _, options) => not options.dry_run
     :away(_, _, options) => not options.dry_run
-    :interpreters | :day(_, _) => false
+    :interpreters(_) | :day(_, _) => false
   }
 }
 
@@ -83,7 +83,7 @@ spec fn carries_out(schedule: Schedule, change: Change, command: Command) -> Boo
     :back(who, when) => change is :back(id, period)
       and schedule.roster.find(who.name) == id
       and is_as_typed(period, when)
-    :interpreters | :day(_, _) => false
+    :interpreters(_) | :day(_, _) => false
   }
 }
 
@@ -148,7 +148,7 @@ pub fn run(folder: Path, command: Command) -> Text fails Refusal | StaffingProbl
 
   match command {
     :add(typed, languages) => add(folder, typed.name, languages.map(language => language.name))
-    :interpreters => sheets.roster(Ledger.open(folder).schedule().roster)
+    :interpreters(options) => sheets.roster(Ledger.open(folder).schedule(), options.on)
     :book(date, typed, options) => book(folder, date, typed.name, options)
     :extend(date, typed, options) => extend(folder, date, typed.name, options)
     :cancel(date, typed) => cancel(folder, date, typed.name)

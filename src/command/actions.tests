@@ -4,7 +4,7 @@ import system { FakeDisk }
 import unicode
 import rules/examples { monday, named, tuesday }
 import rules/span { Minute }
-import ./arguments { ClockTime, ShowDay, TypedName }
+import ./arguments { ClockTime, ShowDay, ShowRoster, TypedName }
 
 with Fs, Disk, FileInfo, FileControl = FakeDisk.new()
 
@@ -233,6 +233,8 @@ fn Spelling.typed(self, text: Str) -> TypedName {
 // For a name that's only looked up, and so has to be printed as it was first typed.
 fn Spelling.shouted(self, text: Str) -> TypedName { @typed(text.upper_ascii()) }
 
+fn show_roster(on: Date? = none) -> Command { :interpreters(ShowRoster { on }) }
+
 fn show_day_of(person: Person, day: Weekday, spelling: Spelling = :plain) -> Command {
   :day(day.date, ShowDay { interpreter: spelling.shouted(person.name) })
 }
@@ -287,7 +289,7 @@ fn output_of(command: Command, folder: Path = "court") -> Text? {
 }
 
 fn expect_same_sheets(model: Model) {
-  expect output_of(:interpreters) == model.people().map(person => model.listing(person)).join("")
+  expect output_of(show_roster()) == model.people().map(person => model.listing(person)).join("")
   for day in Weekday.all {
     expect output_of(:day(day.date, ShowDay { interpreter: none })) == model.sheets(day)
     for person in Person.all {
@@ -370,7 +372,7 @@ test "how a name is spelled changes nothing else" (steps: List<(Step, Spelling)>
   for (step, spelling) in opening.map(step => (step, Spelling.plain)) + steps {
     if step.has_empty_span() { continue }
     expect_same_but_for_spelling(command_for(step), command_for(step, spelling))
-    expect_same_but_for_spelling(:interpreters, :interpreters)
+    expect_same_but_for_spelling(show_roster(), show_roster())
     for day in Weekday.all {
       for person in Person.all {
         expect_same_but_for_spelling(show_day_of(person, day), show_day_of(person, day, spelling))

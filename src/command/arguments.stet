@@ -18,7 +18,7 @@ pub Arguments is cli.Cli { data as "--data FOLDER", command as "COMMAND" }
 
 pub type Command =
   | add(name: TypedName, languages: Languages)  // add an interpreter, or give one more languages
-  | interpreters  // list the interpreters and their languages
+  | interpreters(ShowRoster)  // list the interpreters and their languages
   | book(date: Date, proceeding: TypedName, Book)  // book a proceeding, and print its turns
   | extend(date: Date, proceeding: TypedName, Extend)  // give a proceeding a later end
   | cancel(date: Date, proceeding: TypedName)  // cancel a proceeding
@@ -26,6 +26,12 @@ pub type Command =
   | away(name: TypedName, When, Away)  // mark an interpreter away, and hand over their work
   | back(name: TypedName, When)  // clear some of an interpreter's time away
   | day(date: Date, ShowDay)  // print each interpreter's day, with their turns
+
+pub data ShowRoster {
+  on: Date?,  // say who is away on this date
+}
+
+pub ShowRoster is cli.Cli { on as "--on DATE" }
 
 pub data Book {
   from: ClockTime,                // when it starts

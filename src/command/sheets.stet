@@ -15,13 +15,21 @@ pub fn times(span: Span) -> Text { "{clock_time(span.start)}-{clock_time(span.en
 
 pub fn all_times(spans: [Span]) -> Text { spans.map(span => times(span)).join(", ") }
 
-pub fn interpreter(listed: Interpreter) -> Text {
+pub fn interpreter(listed: Interpreter, away: [Span] = []) -> Text {
   languages = listed.languages.map(language => language.text).join(", ")
-  "{listed.name.text}: {languages}\n"
+  note = if away.is_empty() { "" } else { " (away {all_times(away)})" }
+  "{listed.name.text}: {languages}{note}\n"
 }
 
-pub fn roster(listed: Roster) -> Text {
-  listed.interpreters.map(each => interpreter(each)).join("")
+// Given a date, this says who is away then.
+pub fn roster(schedule: Schedule, on: Date?) -> Text {
+  var text = ""
+  for at, listed in schedule.roster.interpreters {
+    away = on.map(date => schedule.absences.stretches(InterpreterId(at), date)) else []
+    text.add(interpreter(listed, away))
+  }
+
+  text
 }
 
 fn names(listed: Roster, ids: [InterpreterId]) -> Text {
@@ -81,25 +89,31 @@ pub fn whole_day(schedule: Schedule, date: Date) -> Text {
 
   working = proceedings.flat_map(proceeding => proceeding.rotation.team.members())
   ids = Set.of(working).keys().sorted_by(id => Int(id))
-  ids.map(id => sheet(schedule.roster, date, proceedings, id)).join("\n")
+  ids.map(id => sheet(schedule, date, proceedings, id)).join("\n")
 }
 
 pub fn one_day(schedule: Schedule, date: Date, id: InterpreterId) -> Text {
-  sheet(schedule.roster, date, schedule.day(date).in_order(), id)
+  sheet(schedule, date, schedule.day(date).in_order(), id)
 }
 
-fn sheet(listed: Roster, date: Date, proceedings: [Proceeding], id: InterpreterId) -> Text {
-  var text = "{listed.get(id).name.text}, {date}\n"
+fn sheet(schedule: Schedule, date: Date, proceedings: [Proceeding], id: InterpreterId) -> Text {
+  var text = "{schedule.roster.get(id).name.text}, {date}\n"
   assigned = proceedings.filter(proceeding => proceeding.rotation.team.has(id))
   if assigned.is_empty() { text.add("  nothing is booked\n") }
 
-  for proceeding in assigned {
-    partners = proceeding.rotation.team.members().filter(member => member != id)
-    company = if partners.is_empty() { "alone" } else { "with {names(listed, partners)}" }
-    text.add("  {times(proceeding.rotation.span)}  {title(proceeding)}, {company}\n")
-    for turn in proceeding.rotation.turns() {
-      if turn.interpreter == id { text.add("    turn {times(turn.span)}\n") }
-    }
+  work = assigned.map(each => (each.rotation.span.start, assignment(schedule.roster, each, id)))
+  away = schedule.absences.stretches(id, date).map(span => (span.start, "  {times(span)}  away\n"))
+  for (_, lines) in (work + away).sorted_by(((start, _)) => start) { text.add(lines) }
+
+  text
+}
+
+fn assignment(listed: Roster, proceeding: Proceeding, id: InterpreterId) -> Text {
+  partners = proceeding.rotation.team.members().filter(member => member != id)
+  company = if partners.is_empty() { "alone" } else { "with {names(listed, partners)}" }
+  var text = "  {times(proceeding.rotation.span)}  {title(proceeding)}, {company}\n"
+  for turn in proceeding.rotation.turns() {
+    if turn.interpreter == id { text.add("    turn {times(turn.span)}\n") }
   }
 
   text
