@@ -39,12 +39,37 @@ table Time | minute: Minute {
 // Three is one more than any team has.
 type Wanted = List<Person> where it.size <= 3
 
+type Reach = one_date | until_tuesday | for_good
+
+data Leave { person: Person, day: Weekday, reach: Reach, one: Time, other: Time }
+
+fn Leave.start(self) -> Minute { min(@one.minute, @other.minute) }
+
+fn Leave.end(self) -> Minute { max(@one.minute, @other.minute) }
+
+fn Leave.covers(self, person: Person, day: Weekday, minute: Int) -> Bool {
+  has_day = day == @day or (day == :tue and @reach != :one_date)
+  person == @person and has_day and @start() <= minute < @end()
+}
+
+fn Leave.line(self, word: Str) -> Text {
+  dates = match (@day, @reach) {
+    (_, :for_good) => "from {@day.date} for good"
+    (:mon, :until_tuesday) => "from {monday} to {tuesday}"
+    else => "on {@day.date}"
+  }
+
+  "{@person.name} is {word} {dates}, {range_text(@start(), @end())}\n"
+}
+
 type Step =
   | add(Person, Language, Language?)
   | book(Weekday, Case, Time, Time, Language, Wanted, is_dry_run: Bool)
   | extend(Weekday, Case, Time, Person?, is_dry_run: Bool)
   | cancel(Weekday, Case)
   | replace(Weekday, Case, leaver: Person, substitute: Person?, is_dry_run: Bool)
+  | away(Leave, is_dry_run: Bool)
+  | back(Leave)
 
 data Hearing {
   day: Weekday,
@@ -55,7 +80,27 @@ data Hearing {
   team: List<Person>,
 }
 
-data Model { skills: List<(Person, Language)> = [], hearings: List<Hearing> = [] }
+data Model {
+  skills: List<(Person, Language)> = [],
+  hearings: List<Hearing> = [],
+  marks: List<(Leave, Bool)> = [],  // The last one to cover a minute says if they're away then.
+}
+
+fn Model.is_away(self, person: Person, day: Weekday, minute: Int) -> Bool {
+  @marks.last_where(mark => mark.0.covers(person, day, minute)) is some((_, true))
+}
+
+// Returns the start and the text of each unbroken run of minutes away.
+fn Model.time_away(self, person: Person, day: Weekday) -> List<(Int, Text)> {
+  var runs = List<(Int, Text)>(), since = 0
+  for minute in 0..=1440 {
+    if @is_away(person, day, minute) { continue }
+    if since < minute { runs.push((since, range_text(since, minute))) }
+    since = minute + 1
+  }
+
+  runs
+}
 
 fn Model.people(self) -> List<Person> {
   var people = List<Person>()
@@ -75,6 +120,10 @@ fn Model.minutes_at_work(self, person: Person, day: Weekday, start: Int, end: In
 }
 
 fn Model.can_work(self, person: Person, hearing: Hearing) -> Bool {
+  for minute in hearing.start..hearing.end {
+    if @is_away(person, hearing.day, minute) { return false }
+  }
+
   @skills.has((person, hearing.language))
     and @minutes_at_work(person, hearing.day, hearing.start, hearing.end) == 0
 }
@@ -114,6 +163,23 @@ fn Model.hand_over(edit self, at: Int, leaver: Person, wanted: Person?, is_dry_r
   if is_dry_run { "Not saved: {who}{hearing.heading()}\n" } else { who + @hearings[at].rotation() }
 }
 
+fn Model.send_away(edit self, leave: Leave, is_dry_run: Bool) -> Text? {
+  var printed = (if is_dry_run { "Not saved: " } else { "" }) + leave.line("away")
+  @marks.push((leave, true))
+  for day in Weekday.all {
+    for minute in 0..1440 {
+      if not leave.covers(leave.person, day, minute) { continue }
+      at = @hearings.find_where(each => {
+        each.day == day and each.team.has(leave.person) and each.start <= minute < each.end
+      }) else continue
+
+      printed.add(try @hand_over(at, leave.person, none, is_dry_run))
+    }
+  }
+
+  printed
+}
+
 // Returns what the step prints, or none if it has to be refused.
 fn Model.carry_out(edit self, step: Step) -> Text? {
   match step {
@@ -149,6 +215,18 @@ fn Model.carry_out(edit self, step: Step) -> Text? {
       printed = try later.hand_over(try @position(day, case), leaver, wanted, is_dry_run)
       if not is_dry_run { self = later }
       printed
+    }
+    :away(leave, is_dry_run) => {
+      if not @people().has(leave.person) { return none }
+      var later = copy self
+      printed = try later.send_away(leave, is_dry_run)
+      if not is_dry_run { self = later }
+      printed
+    }
+    :back(leave) => {
+      if not @people().has(leave.person) { return none }
+      @marks.push((leave, false))
+      leave.line("back")
     }
   }
 }
@@ -199,6 +277,12 @@ fn Model.listing(self, person: Person) -> Text {
   "{person.name}: {languages.join(", ")}\n"
 }
 
+fn Model.listing_on(self, person: Person, day: Weekday) -> Text {
+  away = @time_away(person, day).map(run => run.1).join(", ")
+  if away.is_empty() { return @listing(person) }
+  "{@listing(person).trim_end()} (away {away})\n"
+}
+
 fn Model.work(self, person: Person, day: Weekday) -> List<Hearing> {
   @hearings.filter(each => each.day == day and each.team.has(person)).sorted_by(each => each.start)
 }
@@ -206,8 +290,10 @@ fn Model.work(self, person: Person, day: Weekday) -> List<Hearing> {
 // Returns none for someone who isn't on the roster.
 fn Model.sheet(self, person: Person, day: Weekday) -> Text? {
   if not @people().has(person) { return none }
-  lines = @work(person, day).map(each => each.lines_for(person)).join("")
-  "{person.name}, {day.date}\n" + if lines.is_empty() { "  nothing is booked\n" } else { lines }
+  var entries = @work(person, day).map(each => (each.start, each.lines_for(person)))
+  if entries.is_empty() { entries.push((-1, "  nothing is booked\n")) }
+  for (start, when) in @time_away(person, day) { entries.push((start, "  {when}  away\n")) }
+  "{person.name}, {day.date}\n" + entries.sorted().map(entry => entry.1).join("")
 }
 
 fn Model.sheets(self, day: Weekday) -> Text {
@@ -237,6 +323,16 @@ fn show_roster(on: Date? = none) -> Command { :interpreters(ShowRoster { on }) }
 
 fn show_day_of(person: Person, day: Weekday, spelling: Spelling = :plain) -> Command {
   :day(day.date, ShowDay { interpreter: spelling.shouted(person.name) })
+}
+
+fn Leave.when(self) -> When {
+  When {
+    date: @day.date,
+    until: if @reach == :until_tuesday { tuesday } else { none },
+    for_good: @reach == :for_good,
+    from: ClockTime { minute: @start() },
+    to: ClockTime { minute: @end() },
+  }
 }
 
 fn command_for(step: Step, spelling: Spelling = :plain) -> Command {
@@ -275,6 +371,9 @@ fn command_for(step: Step, spelling: Spelling = :plain) -> Command {
       spelling.shouted(leaver.name),
       Replace { substitute: wanted.map(person => spelling.shouted(person.name)), dry_run },
     )
+    :away(leave, dry_run) =>
+      :away(spelling.shouted(leave.person.name), leave.when(), Away { dry_run })
+    :back(leave) => :back(spelling.shouted(leave.person.name), leave.when())
   }
 }
 
@@ -292,6 +391,8 @@ fn expect_same_sheets(model: Model) {
   expect output_of(show_roster()) == model.people().map(person => model.listing(person)).join("")
   for day in Weekday.all {
     expect output_of(:day(day.date, ShowDay { interpreter: none })) == model.sheets(day)
+    expect output_of(show_roster(day.date))
+      == model.people().map(person => model.listing_on(person, day)).join("")
     for person in Person.all {
       expect output_of(show_day_of(person, day)) == model.sheet(person, day)
     }
@@ -299,7 +400,13 @@ fn expect_same_sheets(model: Model) {
 }
 
 // The command line refuses an empty span before it gets this far.
-fn Step.has_empty_span(self) -> Bool { self is :book(_, _, one, other, _, _, _) and one == other }
+fn Step.has_empty_span(self) -> Bool {
+  match self {
+    :book(_, _, one, other, _, _, _) => one == other
+    :away(leave, _) | :back(leave) => leave.one == leave.other
+    else => false
+  }
+}
 
 fn compare(edit model: Model, step: Step) {
   if step.has_empty_span() { return }
@@ -358,6 +465,27 @@ test "every replacement that can be asked for agrees with the model" {
   wanted: Person? = if each(false, true) { each(Person.all) } else { none }
   for is_dry_run in [true, false] {
     compare(edit model, :replace(day, case, leaver, wanted, is_dry_run))
+  }
+}
+
+// Ben has three hearings on Monday and one on Tuesday, and there are substitutes to choose among.
+const full_court: List<Step> = [
+  :add(:dee, :spanish, :korean),
+  :add(:cho, :spanish, none),
+  :book(:mon, :b, :t1200, :t1415, :spanish, [:ana, :ben], false),
+  :book(:mon, :c, :t0945, :t1101, :spanish, [:ben], false),
+  :book(:tue, :a, :t0900, :t1100, :spanish, [:ben], false),
+]
+
+test "absences from a full court agree with the model" (leaves: List<(Leave, Bool)>) {
+  var model = opened_court()
+  for step in full_court { compare(edit model, step) }
+  for (leave, is_away) in leaves {
+    if is_away {
+      for is_dry_run in [true, false] { compare(edit model, :away(leave, is_dry_run)) }
+    } else {
+      compare(edit model, :back(leave))
+    }
   }
 }
 
