@@ -563,6 +563,65 @@ test "a rotation that was printed survives, whatever fails next" with scenarios 
   })
 }
 
+// These are run in the court that `with_work_for_ana` sets up. Each of the others changes what
+// Ana's absence would do.
+table Cover | command: Str {
+  ana_away  | "away Ana 2027-01-11 --for-good"
+  ben_away  | "away Ben 2027-01-11 --until 2027-01-12"
+  dee_back  | "back Dee 2027-01-11"
+  replace   | "replace 2027-01-11 plea Ana"
+  book      | "book 2027-01-12 appeal --from 09:00 --to 10:00 --language Spanish --room 2"
+}
+
+const both_days: List<Text> = [
+  "interpreters --on 2027-01-11",
+  "interpreters --on 2027-01-12",
+  "day 2027-01-11",
+  "day 2027-01-12",
+]
+
+fn with_work_for_ana(scene: fn()) {
+  in_busy_court(() => {
+    _ = output_of("add Dee Spanish")
+    _ = output_of("away Dee 2027-01-11")
+    _ = output_of("book 2027-01-12 trial --from 09:00 --to 11:01 --language Spanish --room 1")
+    scene()
+  })
+}
+
+test "an absence and another command at once act as if one ran after the other" with scenarios {
+  (absence, other) = (Cover.ana_away, each(Cover.all))
+  (first, second) = each((absence, other), (other, absence))
+  with_work_for_ana(() => check_concurrent(first.command, second.command, reads: both_days))
+}
+
+test "whatever fails, an absence and its hand-overs are there together or not at all"
+    with scenarios {
+  example = each(Cover.ana_away, Cover.dee_back, Cover.replace)
+  with_work_for_ana(() => check_all_or_nothing(example.command, reads: both_days))
+}
+
+test "the substitutes that were printed survive, whatever fails next" with scenarios {
+  with_work_for_ana(() => {
+    printed = simulate(() => {
+      left = run_command(Cover.ana_away.command)
+      _ = run_command(Cover.dee_back.command)
+      left.stdout
+    })
+
+    power_loss()
+    if not printed.is_empty() {
+      expect printed.contains("Ben replaces Ana in plea")
+      expect printed.contains("Dee replaces Ana in trial")
+      expect output_of("day 2027-01-11").starts_with("Ben, 2027-01-11\n  09:00-10:00  plea")
+      expect output_of("day 2027-01-12 --interpreter Dee")
+        .contains("trial (Spanish, room 1), with Ben\n    turn 09:00-09:30\n")
+      expect output_of("day 2027-01-12 --interpreter Ana")
+        == "Ana, 2027-01-12\n  nothing is booked\n  00:00-24:00  away\n"
+    }
+  })
+}
+
 // See test/kept/README.md.
 const kept_log_0: [u8] = embed "../test/kept/2027-01-07/assignments.0"
 const kept_log_1: [u8] = embed "../test/kept/2027-01-07/assignments.1"
@@ -598,6 +657,13 @@ test "a ledger from an earlier build knows its names, and takes new changes" wit
     _ = output_of("cancel 2027-01-11 plea")
     power_loss()
     expect_kept_sheets()
+  })
+}
+
+test "a ledger from before absences opens with nobody away" with scenarios {
+  with_kept_ledger(() => {
+    expect output_of("interpreters --on 2027-01-11") == output_of("interpreters")
+    expect output_of("away 'JOSÉ RUIZ' 2027-01-13").starts_with("José Ruiz is away")
   })
 }
 
