@@ -1,9 +1,10 @@
-// Runs each command on ten years of a large court's bookings. Booking them one run at a time would
-// take hours, so this writes the log's records directly.
+// Runs each command on ten years of a large court's bookings and absences. Making them one run at a
+// time would take hours, so this writes the log's records directly.
 import bytes
 import error
 import exec
 import time { Date }
+import rules/absence { Period }
 import rules/day { Proceeding }
 import rules/name { Name }
 import rules/rotation { InterpreterId, Rotation }
@@ -14,17 +15,28 @@ import server/wal
 const interpreters = 300
 const proceedings_a_day = 100
 const days = 2500
+const absences_a_day = 12
 
 fn named(text: Str) -> Name { Name.of(text) else panic("the name is valid") }
 
 fn each_change(handle: fn(Change)) {
   spanish = named("Spanish")
   for at in 0..interpreters {
-    handle(:add_interpreter(named("Interpreter {at}"), [spanish]))
+    handle(:add_interpreter(named("Interpreter-{at}"), [spanish]))
   }
 
   for day in 0..days {
     date = Date { year: 2027, month: 1, day: 11 }.plus_days(day) else panic("the date is in range")
+    evening = Period {
+      first: date.day_number(),
+      last: date.day_number(),
+      hours: Span { start: 18 * 60, end: 24 * 60 },
+    }
+
+    for at in 0..absences_a_day {
+      handle(:away(InterpreterId((day * absences_a_day + at) % interpreters), evening, []))
+    }
+
     for at in 0..proceedings_a_day {
       team = [InterpreterId(2 * at), InterpreterId(2 * at + 1)]
       rotation = Rotation.of(Span { start: 540, end: 720 }, team) else panic("the team fits")
@@ -38,7 +50,7 @@ fn each_change(handle: fn(Change)) {
 fn write_log() {
   var log = wal.open_blocking("data", "assignments", _ => true)
   log.set_checkpoint_size(1)
-  log.append(bytes.encode(Change.add_interpreter(named("Interpreter 0"), [named("Spanish")])))
+  log.append(bytes.encode(Change.add_interpreter(named("Interpreter-0"), [named("Spanish")])))
   log.checkpoint_if_due(put => each_change(change => put(bytes.encode(change))))
 }
 
@@ -53,12 +65,21 @@ fn main() {
   write_log()
   program = Env.get("PROGRAM") else fail error.other("PROGRAM isn't set")
   expect_output("{program} add Zoe Spanish", "Zoe: Spanish")
-  expect_output("{program} interpreters", "Interpreter 299: Spanish")
+  expect_output("{program} interpreters", "Interpreter-299: Spanish")
   expect_output(
     "{program} book 2033-11-14 last --from 09:00 --to 10:00 --language Spanish --room 1",
-    "09:00-10:00  Interpreter 200",
+    "09:00-10:00  Interpreter-200",
   )
-  expect_output("{program} extend 2033-11-14 last --to 24:00", "23:30-24:00  Interpreter 201")
-  expect_output("{program} cancel 2027-01-11 CR-0-0", "frees Interpreter 0 and Interpreter 1")
-  expect_output("{program} day 2033-11-14", "CR-2499-99 (Spanish, room 99), with Interpreter 198")
+  expect_output("{program} extend 2033-11-14 last --to 24:00", "23:30-24:00  Interpreter-201")
+  expect_output("{program} cancel 2027-01-11 CR-0-0", "frees Interpreter-0 and Interpreter-1")
+  expect_output("{program} day 2033-11-14", "CR-2499-99 (Spanish, room 99), with Interpreter-198")
+  expect_output("{program} interpreters --on 2033-11-14", "299: Spanish (away 18:00-24:00)")
+
+  // This hands over a proceeding on every one of the dates.
+  expect_output(
+    "{program} away Interpreter-2 2027-01-11 --for-good",
+    "Interpreter-202 replaces Interpreter-2 in CR-2499-1 ",
+  )
+  expect_output("{program} back Interpreter-2 2033-11-14 --to 12:00", "is back on 2033-11-14")
+  expect_output("{program} replace 2033-11-14 CR-2499-0 Interpreter-0", "Interpreter-2 replaces")
 }
