@@ -7,7 +7,7 @@ import rules/absence { Period }
 import rules/day { Proceeding }
 import rules/name { Name }
 import rules/rotation { InterpreterId }
-import rules/schedule { Change, HandOver, Refusal, Schedule }
+import rules/schedule { Change, Refusal, Schedule }
 import rules/span { Span }
 import rules/staffing {
   Request, StaffingProblem, extension, is_fair, plan_booking, plan_extension, starts_with,
@@ -213,11 +213,7 @@ fn replace_one(folder: Path, date: Date, typed: Name, who: Name, options: Replac
   ledger = Ledger.open(folder)
   name = ledger.schedule().as_booked(date, typed)
   leaver = interpreter_named(ledger.schedule(), who)
-  hand_over = if options.substitute is some(other) {
-    HandOver { date, name, substitute: interpreter_named(ledger.schedule(), other.name) }
-  } else {
-    plan_replacement(ledger.schedule(), date, name, leaver)
-  }
+  hand_over = plan_replacement(ledger.schedule(), date, name, leaver, options.substitute?.name)
 
   booking = ledger.hold(:replace(leaver, hand_over))
   if options.dry_run {

@@ -123,7 +123,18 @@ fn joined(spans: [Span]) -> List<Span> {
   claim every at in 1..result.size { result[at - 1].end < result[at].start }
 
   var stretches = List<Span>()
-  for span in spans.sorted_by(each => each.start) {
+  sorted = spans.sorted_by(each => each.start)
+  for at, span in sorted {
+    invariant every next in 1..stretches.size { stretches[next - 1].end < stretches[next].start }
+    invariant every stretch in stretches {
+      every later in sorted[at..] { stretch.start <= later.start }
+    }
+
+    invariant every minute: Int {
+      (any stretch in stretches { stretch.covers(minute) })
+        == any done in sorted[..at] { done.covers(minute) }
+    }
+
     if stretches.last() is some(latest) and span.start <= latest.end {
       stretches[stretches.size - 1] = Span { ..latest, end: max(latest.end, span.end) }
     } else {

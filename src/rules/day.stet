@@ -45,6 +45,26 @@ pub fn Day.clash(self, interpreter: InterpreterId, span: Span, except: Name) -> 
   none
 }
 
+// Returns the proceedings that need the interpreter in `span`, by their start.
+pub fn Day.work_during(self, interpreter: InterpreterId, span: Span) -> List<Proceeding> {
+  claim every each: Proceeding {
+    result.has(each)
+      == (@proceedings.get(each.name.key) == each and each.occupies(interpreter, span))
+  }
+
+  claim every later in 0..result.size {
+    every earlier in 0..later {
+      result[earlier].rotation.span.end <= result[later].rotation.span.start
+    }
+  }
+
+  work = @proceedings.filter((_, each) => each.occupies(interpreter, span)).values()
+  prove work.all_distinct(each => each.name.key)
+  sorted = work.sorted_by(each => each.rotation.span.start)
+  prove sorted.all_distinct(each => each.name.key)
+  sorted
+}
+
 // Adds a proceeding, in place of any that has the same name.
 pub fn Day.put(edit self, take proceeding: Proceeding) {
   proved require every member in proceeding.rotation.team.members() {

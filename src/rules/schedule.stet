@@ -92,25 +92,82 @@ pub fn Schedule.as_booked(self, date: Date, typed: Name) -> Name {
 // Returns the interpreter's proceedings that overlap the period, in order of date and start.
 pub fn Schedule.work_during(self, id: InterpreterId, period: Period) -> List<(Date, Proceeding)> {
   claim every date: Date, proceeding: Proceeding {
-    result.has((date, proceeding))
-      == (@find(date, proceeding.name) == proceeding
-        and proceeding.rotation.team.members().has(id)
-        and period.overlaps(date, proceeding.rotation.span))
+    result.has((date, proceeding)) == @needs(id, period, date, proceeding)
+  }
+
+  claim is_in_order(result)
+
+  var work = List<(Date, Proceeding)>()
+  dates = @dates_in(period)
+  for at, date in dates {
+    invariant is_in_order(work)
+    invariant every each in work { dates[..at].has(each.0) }
+    invariant every its_date: Date, proceeding: Proceeding {
+      work.has((its_date, proceeding))
+        == (dates[..at].has(its_date) and @needs(id, period, its_date, proceeding))
+    }
+
+    work.append(@work_on(id, period, date))
+  }
+
+  work
+}
+
+fn Schedule.work_on(
+  self,
+  id: InterpreterId,
+  period: Period,
+  date: Date,
+) -> List<(Date, Proceeding)> {
+  proved require period.has_date(date)
+  claim is_in_order(result)
+  claim every each in result { each.0 == date }
+  claim every proceeding: Proceeding {
+    result.has((date, proceeding)) == @needs(id, period, date, proceeding)
+  }
+
+  @day(date).work_during(id, period.hours).map(proceeding => (date, proceeding))
+}
+
+// A period may be thousands of years long, so this has only those of its dates that were ever
+// booked.
+fn Schedule.dates_in(self, period: Period) -> List<Date> {
+  claim every date: Date {
+    result.has(date) == (@days.has(date) and period.has_date(date))
   }
 
   claim every later in 0..result.size {
-    every earlier in 0..later { comes_before(result[earlier], result[later]) }
+    every earlier in 0..later { result[earlier].is_before(result[later]) }
   }
 
-  var work = List<(Date, Proceeding)>()
-  for date, day in @days {
-    if not period.has_date(date) { continue }
-    for _, proceeding in day.proceedings {
-      if proceeding.occupies(id, period.hours) { work.push((date, proceeding)) }
-    }
+  dates = @days.keys().filter(date => period.has_date(date))
+  prove dates.all_distinct(date => date)
+  sorted = dates.sorted_by(date => date.day_number())
+  prove sorted.all_distinct(date => date)
+  prove every date in sorted { time.date_of_epoch_day(date.day_number()) == date } by {
+    time.epoch_day_round_trip(date)
   }
 
-  work.sorted_by(((date, proceeding)) => (date.day_number(), proceeding.rotation.span.start))
+  sorted
+}
+
+// The proceeding is booked on that date, has the interpreter on its team, and overlaps the period.
+pub spec fn Schedule.needs(
+  self,
+  id: InterpreterId,
+  period: Period,
+  date: Date,
+  proceeding: Proceeding,
+) -> Bool {
+  @find(date, proceeding.name) == proceeding
+    and proceeding.rotation.team.members().has(id)
+    and period.overlaps(date, proceeding.rotation.span)
+}
+
+spec fn is_in_order(work: [(Date, Proceeding)]) -> Bool {
+  every later in 0..work.size {
+    every earlier in 0..later { comes_before(work[earlier], work[later]) }
+  }
 }
 
 spec fn comes_before(one: (Date, Proceeding), other: (Date, Proceeding)) -> Bool {
@@ -200,27 +257,51 @@ fn Schedule.hand_over_refusal(self, leaver: InterpreterId, hand_over: HandOver) 
   @obstacle(substitute, date, existing.name, existing.language, span)
 }
 
-// There's a hand-over for each of the leaver's proceedings in the period, in order, and no other.
-pub spec fn Schedule.clears(
+// Each of the leaver's proceedings in the period is handed over once, and no other is.
+spec fn Schedule.is_cleared_by(
   self,
+  hand_overs: [HandOver],
   leaver: InterpreterId,
   period: Period,
+) -> Bool {
+  (every each in hand_overs {
+    @allows(leaver, each)
+      and @find(each.date, each.name) is some(was)
+      and @needs(leaver, period, each.date, was)
+  })
+    and (every date: Date, was: Proceeding {
+      if @needs(leaver, period, date, was) {
+        any each in hand_overs { each.is_about(date, was.name) }
+      }
+    })
+    and every later, each in hand_overs {
+      every earlier in 0..later { not hand_overs[earlier].is_about(each.date, each.name) }
+    }
+}
+
+// These hand over the listed proceedings, in that order.
+pub spec fn Schedule.allows_all(
+  self,
+  leaver: InterpreterId,
+  work: [(Date, Proceeding)],
   hand_overs: [HandOver],
 ) -> Bool {
-  work = @work_during(leaver, period)
   hand_overs.size == work.size and every at, hand_over in hand_overs {
     hand_over.is_about(work[at].0, work[at].1.name) and @allows(leaver, hand_over)
   }
 }
 
-// The leaver's proceedings don't overlap, so no hand-over can get in the way of a later one.
+// Each hand-over is checked against the schedule as it stands. The leaver's proceedings don't
+// overlap, so none can get in the way of a later one.
 fn Schedule.absence_refusal(
   self,
   leaver: InterpreterId,
   period: Period,
   hand_overs: [HandOver],
 ) -> Refusal? {
-  claim (result is none) == (@roster.has(leaver) and @clears(leaver, period, hand_overs))
+  claim (result is none)
+    == (@roster.has(leaver) and @allows_all(leaver, @work_during(leaver, period), hand_overs))
+  claim if result is none { @is_cleared_by(hand_overs, leaver, period) }
 
   if not @roster.has(leaver) { return :not_on_roster(leaver) }
   work = @work_during(leaver, period)
@@ -234,6 +315,8 @@ fn Schedule.absence_refusal(
     if @hand_over_refusal(leaver, hand_over) is some(reason) { return reason }
   }
 
+  prove @allows_all(leaver, work, hand_overs)
+  prove every each in work { @needs(leaver, period, each.0, each.1) }
   none
 }
 
@@ -296,12 +379,9 @@ pub spec fn Schedule.is_after(self, earlier: Schedule, change: Change) -> Bool {
       and @find(date, name) == Proceeding { ..was, rotation }
     :cancel(date, name) => @find(date, name) is none
     :replace(leaver, hand_over) => @has_handed_over(earlier, leaver, hand_over)
-    :away(leaver, period, hand_overs) => @absences.is_after_marking(
-      earlier.absences,
-      leaver,
-      period,
-      is_away: true,
-    ) and every hand_over in hand_overs { @has_handed_over(earlier, leaver, hand_over) }
+    :away(leaver, period, hand_overs) => earlier.is_cleared_by(hand_overs, leaver, period)
+      and @absences.is_after_marking(earlier.absences, leaver, period, is_away: true)
+      and every hand_over in hand_overs { @has_handed_over(earlier, leaver, hand_over) }
     :back(id, period) => @absences.is_after_marking(earlier.absences, id, period, is_away: false)
   }
 
@@ -333,11 +413,82 @@ pub fn Schedule.apply(edit self, change: Change) fails Refusal {
     }
     :cancel(date, name) => if edit @days.get(date) is some(day) { day.remove(name) }
     :replace(leaver, hand_over) => @hand_over(leaver, hand_over)
-    :away(leaver, period, hand_overs) => {
-      for hand_over in hand_overs { @hand_over(leaver, hand_over) }
-      @absences.add(leaver, period)
-    }
+    :away(leaver, period, hand_overs) => @send_away(leaver, period, hand_overs)
     :back(id, period) => @absences.clear(id, period)
+  }
+}
+
+fn Schedule.send_away(
+  edit self,
+  leaver: InterpreterId,
+  period: Period,
+  hand_overs: List<HandOver>,
+) {
+  proved require @is_cleared_by(hand_overs, leaver, period)
+  claim @is_after(old self, :away(leaver, period, hand_overs))
+
+  spec start = self
+  for at, hand_over in hand_overs {
+    invariant identical(@roster, start.roster) and identical(@absences, start.absences)
+    invariant every done in 0..at { @has_handed_over(start, leaver, hand_overs[done]) }
+    invariant every next in at..hand_overs.size { @allows(leaver, hand_overs[next]) }
+    invariant every date: Date, name: Name {
+      (any done in 0..at { hand_overs[done].is_about(date, name) })
+        or @find(date, name) == start.find(date, name)
+    }
+
+    spec before = self
+    @hand_over(leaver, hand_over)
+    prove every next in at + 1..hand_overs.size { @allows(leaver, hand_overs[next]) } by {
+      another_hand_over_is_still_allowed(before, self, leaver, hand_over, hand_overs[next])
+    }
+  }
+
+  prove every date, day in @days {
+    every _, proceeding in day.proceedings { not @needs(leaver, period, date, proceeding) }
+  } by {
+    no_work_is_left(start, self, leaver, period, hand_overs, date, proceeding)
+  }
+
+  @absences.add(leaver, period)
+}
+
+// Once the hand-overs are made, the leaver has no proceeding in the period.
+proof fn no_work_is_left(
+  earlier: Schedule,
+  later: Schedule,
+  leaver: InterpreterId,
+  period: Period,
+  hand_overs: [HandOver],
+  date: Date,
+  proceeding: Proceeding,
+) {
+  require every each in hand_overs { earlier.allows(leaver, each) }
+  require if earlier.needs(leaver, period, date, proceeding) {
+    any each in hand_overs { each.is_about(date, proceeding.name) }
+  }
+
+  require every each in hand_overs { later.has_handed_over(earlier, leaver, each) }
+  require (any each in hand_overs { each.is_about(date, proceeding.name) })
+    or later.find(date, proceeding.name) == earlier.find(date, proceeding.name)
+  claim not later.needs(leaver, period, date, proceeding)
+}
+
+// The leaver's proceedings don't overlap, so taking over one keeps nobody from another.
+proof fn another_hand_over_is_still_allowed(
+  earlier: Schedule,
+  later: Schedule,
+  leaver: InterpreterId,
+  done: HandOver,
+  next: HandOver,
+) {
+  require earlier.allows(leaver, done), earlier.allows(leaver, next)
+  require later.is_after(earlier, :replace(leaver, done)), not done.is_about(next.date, next.name)
+  claim later.allows(leaver, next)
+
+  prove later.find(next.date, next.name) == earlier.find(next.date, next.name)
+  prove every _, other in later.day(next.date).proceedings {
+    later.find(next.date, other.name) == other
   }
 }
 

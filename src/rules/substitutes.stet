@@ -44,34 +44,46 @@ pub spec fn is_fair_hand_over(
 }
 
 pub spec fn are_fair_hand_overs(schedule: Schedule, hand_overs: [HandOver]) -> Bool {
+  opaque
+
   every at, hand_over in hand_overs { is_fair_hand_over(schedule, hand_overs[..at], hand_over) }
 }
 
+// The substitute is the one who is `wanted`, whom the schedule may still refuse, or else is chosen.
 pub fn plan_replacement(
   schedule: Schedule,
   date: Date,
   name: Name,
   leaver: InterpreterId,
+  wanted: Name?,
 ) -> HandOver fails Refusal | StaffingProblem {
   require schedule.roster.has(leaver)
-  claim if succeeds {
-    result.date == date
-      and result.name == name
-      and schedule.allows(leaver, result)
-      and is_fair_hand_over(schedule, [], result)
+  claim if succeeds { result.date == date and result.name == name }
+  claim if succeeds and wanted is some(other) { schedule.roster.find(other) == result.substitute }
+  claim if succeeds and wanted is none {
+    schedule.allows(leaver, result) and is_fair_hand_over(schedule, [], result)
   }
 
-  // A member of the team is only refused if nobody at all could stand in.
+  // A member of the team is only refused if the substitute is unknown, or nobody could stand in.
   claim if fails and schedule.find(date, name) is some(was) and was.rotation.team.has(leaver) {
-    has_no_substitute(schedule, date, was)
+    if wanted is some(other) {
+      schedule.roster.find(other) is none
+    } else {
+      has_no_substitute(schedule, date, was)
+    }
   }
 
   existing = schedule.find(date, name) else fail Refusal.not_booked(date, name)
   who = schedule.roster.get(leaver).name
   if not existing.rotation.team.has(leaver) { fail Refusal.not_on_team(who, existing) }
 
-  substitute = choose_substitute(schedule, date, existing, Gained())
-    else fail StaffingProblem.no_substitute(who, [(date, existing)])
+  substitute = if wanted is some(other) {
+    schedule.roster.find(other) else fail StaffingProblem.unknown_interpreter(other)
+  } else {
+    choose_substitute(schedule, date, existing, Gained())
+      else fail StaffingProblem.no_substitute(who, [(date, existing)])
+  }
+
   HandOver { date, name, substitute }
 }
 
@@ -79,10 +91,8 @@ pub fn plan_replacement(
 pub fn plan_absence(schedule: Schedule, leaver: InterpreterId, period: Period) -> List<HandOver>
     fails StaffingProblem {
   require schedule.roster.has(leaver)
-  claim if succeeds {
-    schedule.refusal(:away(leaver, period, result)) is none
-      and are_fair_hand_overs(schedule, result)
-  }
+  claim if succeeds { schedule.refusal(:away(leaver, period, result)) is none }
+  claim if succeeds { are_fair_hand_overs(schedule, result) }
 
   // It's only refused if nobody at all could stand in somewhere, and then names just those places.
   claim if fails {
@@ -93,18 +103,31 @@ pub fn plan_absence(schedule: Schedule, leaver: InterpreterId, period: Period) -
     }
   }
 
-  var hand_overs = List<HandOver>(), uncovered = List<(Date, Proceeding)>(), gained = Gained()
-  for (date, existing) in schedule.work_during(leaver, period) {
-    if choose_substitute(schedule, date, existing, gained) is some(substitute) {
-      hand_overs.push(HandOver { date, name: existing.name, substitute })
-      gained.get_or_insert((date, substitute), 0) += existing.rotation.span.minutes()
-    } else {
-      uncovered.push((date, existing))
-    }
-  }
-
+  // The leaver's proceedings don't overlap, so whoever takes one is still free for the others.
+  work = schedule.work_during(leaver, period)
+  uncovered = work.filter(((date, existing)) => candidates(schedule, date, existing).is_empty())
   if not uncovered.is_empty() {
     fail StaffingProblem.no_substitute(schedule.roster.get(leaver).name, uncovered)
+  }
+
+  prove every each in work { schedule.needs(leaver, period, each.0, each.1) }
+  var hand_overs = List<HandOver>(), gained = Gained()
+  for at, (date, existing) in work {
+    invariant hand_overs.size == at and are_fair_hand_overs(schedule, hand_overs)
+    invariant every done, each in hand_overs {
+      each.date == work[done].0 and each.name == work[done].1.name and schedule.allows(leaver, each)
+    }
+
+    invariant every its_date: Date, id: InterpreterId {
+      (gained.get((its_date, id)) else 0) == taken_over(schedule, hand_overs, its_date, id)
+    }
+
+    substitute = choose_substitute(schedule, date, existing, gained)
+      else panic("each proceeding has a candidate")
+    hand_over = HandOver { date, name: existing.name, substitute }
+    prove is_fair_hand_over(schedule, hand_overs, hand_over)
+    hand_overs.push(hand_over)
+    gained.get_or_insert((date, substitute), 0) += existing.rotation.span.minutes()
   }
 
   hand_overs
@@ -119,11 +142,35 @@ fn choose_substitute(
   existing: Proceeding,
   gained: Gained,
 ) -> InterpreterId? {
+  claim (result is none) == has_no_substitute(schedule, date, existing)
+  claim if result is some(chosen) {
+    least = workload(schedule.day(date), chosen) + (gained.get((date, chosen)) else 0)
+    schedule.can_substitute(chosen, date, existing) and every other: InterpreterId {
+      minutes = workload(schedule.day(date), other) + (gained.get((date, other)) else 0)
+      if schedule.can_substitute(other, date, existing) {
+        least < minutes or (least == minutes and Int(chosen) <= Int(other))
+      }
+    }
+  }
+
+  // A tie goes to the first.
+  day = schedule.day(date)
+  candidates(schedule, date, existing)
+    .min_by(id => booked_minutes(day, id) + (gained.get((date, id)) else 0))
+}
+
+// Returns everyone who could stand in, in the roster's order.
+fn candidates(schedule: Schedule, date: Date, existing: Proceeding) -> List<InterpreterId> {
+  claim every id: InterpreterId {
+    result.has(id) == schedule.can_substitute(id, date, existing)
+  }
+
+  claim result.is_empty() == has_no_substitute(schedule, date, existing)
+  claim every a in 0..result.size {
+    every b in 0..a { Int(result[b]) < Int(result[a]) }
+  }
+
   Proceeding { name, room, language, rotation } = existing
   request = Request { date, name, room, language, span: rotation.span }
-  candidates = available_interpreters(schedule, request).filter(id => not rotation.team.has(id))
-
-  // They're in the roster's order, and a tie goes to the first.
-  day = schedule.day(date)
-  candidates.min_by(id => booked_minutes(day, id) + (gained.get((date, id)) else 0))
+  available_interpreters(schedule, request).filter(id => not rotation.team.has(id))
 }
