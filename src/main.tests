@@ -635,8 +635,8 @@ fn with_kept_ledger(scene: fn()) {
   })
 }
 
-fn expect_kept_sheets() {
-  printed_then = kept_sheets.utf8() else panic("the transcript is text")
+fn expect_kept_sheets(transcript: [u8] = kept_sheets) {
+  printed_then = transcript.utf8() else panic("the transcript is text")
   commands = printed_then.lines().filter_map(line => line.strip_prefix("$ "))
   expect commands.map(command => "$ {command}\n{output_of(command)}").join("") == printed_then
 }
@@ -664,6 +664,19 @@ test "a ledger from before absences opens with nobody away" with scenarios {
   with_kept_ledger(() => {
     expect output_of("interpreters --on 2027-01-11") == output_of("interpreters")
     expect output_of("away 'JOSÉ RUIZ' 2027-01-13").starts_with("José Ruiz is away")
+  })
+}
+
+const absences_log_0: [u8] = embed "../test/kept/2027-01-07-absences/assignments.0"
+const absences_log_1: [u8] = embed "../test/kept/2027-01-07-absences/assignments.1"
+const absences_sheets: [u8] = embed "../test/kept/2027-01-07-absences/sheets.txt"
+
+test "a kept ledger with absences and hand-overs gives the sheets that were printed then"
+    with scenarios {
+  on_machine(() => {
+    write_file("data/assignments.0", absences_log_0)
+    write_file("data/assignments.1", absences_log_1)
+    expect_kept_sheets(absences_sheets)
   })
 }
 
