@@ -32,6 +32,21 @@ There, `day` prints:
 - With `--dry-run`, `book` and `extend` say who would be assigned, and save nothing.
 - `day --interpreter NAME` prints one person's sheet. Adding someone again gives them more languages.
 
+### When someone is away
+    dayledger away "Ana Ruiz" 2027-01-11 --from 11:00
+    dayledger away "Ana Ruiz" 2027-02-01 --until 2027-02-12
+    dayledger away "Ben Okafor" 2027-03-01 --for-good
+    dayledger back "Ana Ruiz" 2027-02-08 --to 12:00
+    dayledger replace 2027-01-11 CR-1042 "Ben Okafor" --with "Cy Lam"
+    dayledger interpreters --on 2027-02-08
+
+- `away` marks the same hours on each date, which are 00:00 to 24:00 unless `--from` or `--to` is given. Each proceeding that overlaps them goes to a substitute, who works the leaver's turns. If any has no substitute, nothing is saved, and the refusal names each of those. Free a speaker for them or cancel them, and try again.
+- Nobody is given a proceeding that overlaps their time away. Their sheet shows that time, and so does `interpreters --on DATE`.
+- `back` clears exactly the time that it's given, and returns no work.
+- `replace` hands over one place in one proceeding, and marks nobody away. Without `--with`, the ledger chooses the substitute.
+- With `--dry-run`, `away` and `replace` say who would take over, and save nothing.
+
+### Exit codes
 | Exit code | Meaning |
 |-|-|
 | 0 | It's done, and any change is on disk. |
@@ -41,7 +56,7 @@ There, `day` prints:
 | 4 | It's done, but the output couldn't be written. |
 
 ## The files
-The ledger is in the folder `data`, or the one that `--data FOLDER` names. The first `add` creates it. It holds a log of every change, which each command replays. With 250,000 proceedings, a command takes under a second and about 100 MB of memory.
+The ledger is in the folder `data`, or the one that `--data FOLDER` names. The first `add` creates it. It holds a log of every change, which each command replays. With 250,000 proceedings and 30,000 absences, a command takes about a second at most, and about 100 MB of memory. A ledger from before `away` opens with nobody away. But once `away`, `back` or `replace` has saved a change, those earlier builds report it as damaged.
 
 After a crash, just run the next command. Repeating the one that was cut off never does its work twice. Commands that run at once take turns, and give up after waiting about a minute. Even `day` needs to write to the folder, since it makes sure that what it prints is on disk.
 
@@ -51,10 +66,13 @@ To back up, copy the whole folder while no command is running. A damaged record 
 ### Proved
 **Of every schedule,** whether it was just changed or replayed:
 - No interpreter is assigned to two proceedings that overlap, and everyone assigned speaks the language.
+- Nobody is assigned to a proceeding that overlaps their time away.
 - A proceeding of over two hours has exactly two different interpreters, and any other has one.
 - A team's turns alternate, cover the whole proceeding without gaps or overlaps, and last at most thirty minutes.
 - Extending a team's proceeding leaves each turn's start and interpreter as they were.
-- A change touches no other proceeding, and a refused change touches nothing.
+- A hand-over changes only who works the leaver's turns. No time, and nobody else's turn, moves.
+- An absence hands over each of the leaver's proceedings that it overlaps, and touches no other. Any other change touches only the proceeding that it names, and a refused change touches nothing.
+- `away` marks exactly the time that it's given, `back` clears exactly that, and nothing else changes who is away.
 - A rotation names people by their places on the roster, and a place never changes its name. Nobody loses a language, or gains one that wasn't given to them.
 
 **Of choosing a team** for a booking or an extension:
@@ -62,8 +80,13 @@ To back up, copy the whole folder while no command is running. A damaged record 
 - Any others are the free speakers with the least work on that date, and a tie goes to whoever was added first.
 - If the rules allow any such team, one is found and the schedule accepts it. A booking also needs an unused name, and an extension a booked proceeding and a later end.
 
+**Of choosing a substitute:**
+- They speak the language, aren't on the team, and are neither booked nor away at any time in the proceeding.
+- Unless they were asked for, they have the least work on that date, counting the earlier hand-overs, and a tie goes to whoever was added first. An absence's hand-overs go in order of date and start.
+- Choosing only fails where nobody could stand in, and an absence's refusal then lists exactly those proceedings. The schedule accepts the substitutes that are chosen.
+
 **Of saving and replay:**
-- A command saves at most one change, which has the date, name, times, room, languages and interpreters that were asked for. The rest of its team is chosen as above.
+- A command saves at most one change, which has the dates, name, times, room, languages and interpreters that were asked for. The rest of its team, and any substitutes, are chosen as above. An absence and all its hand-overs are one change, in one record.
 - A change never adds a new spelling of an interpreter or a language that's on the roster, or of a proceeding that's booked on that date.
 - A dry run, `day`, `interpreters` and a command that exits with 1 or 2 save no change. Any other command only prints its result once the log has accepted its record.
 - The schedule after a commit is the one before it, with that change and nothing else. It's exactly the schedule that replaying the earlier records and the new one gives.
@@ -72,12 +95,13 @@ To back up, copy the whole folder while no command is running. A damaged record 
 ### Where the proofs stop
 - **At the log.** They take it that `server/wal` hands back the records that it accepted, in order, whatever has crashed. They're also about one build, and not about reading what an earlier one wrote.
 - **At names.** An interpreter is a place on the roster. Which spellings mean the same person, language or proceeding isn't proved.
-- **At the command's two ends.** They begin once the command line has been read, and end at the schedule and its turns. They don't cover the printed text, or show that a command goes on to save a team that was found.
+- **At the command's two ends.** They begin once the command line has been read, and end at the schedule and its turns. They don't cover the printed text, or show that a command goes on to save a team or a substitute that was found.
 
 ### Only tested
-- That the files give the printed rotations after a crash. Simulations kill each command, cut the power and fail the disk at its file operations, and run commands at once.
-- That a ledger from an earlier build gives the sheets that were printed then. test/kept has one.
+- That the files give the printed rotations and substitutes after a crash, and an absence with all its hand-overs or none. Simulations kill each command, cut the power and fail the disk at its file operations, and run commands at once.
+- That a ledger from an earlier build gives the sheets that were printed then. test/kept has two.
 - That fair commands succeed, and what each one prints, including dry runs and one person's sheet. These are compared with a slow model.
+- That the refusal says "away" when someone who is away was asked for.
 - Which spellings match. Every Unicode character is tried in its other cases and forms.
 - Reading the command line.
 - Reporting damage. A bit is flipped in each byte of a log's records in turn, and the ledger has to be refused or give the same sheets.
@@ -86,8 +110,8 @@ To back up, copy the whole folder while no command is running. A damaged record 
 Each record is checked against its checksum and the rules whenever it's replayed. One that can't be decoded, or that breaks a rule, stops the ledger from opening.
 
 ## The code
-- src/rules has the rotations, the roster and the schedule, and does no input or output.
+- src/rules has the rotations, the roster, the absences and the schedule, and does no input or output.
 - src/engine has the log, its replay, and the `Booking` that must be committed or canceled before a day can be printed.
 - src/command has the command line and the text that it prints.
 
-NOTES.md has the open questions about the spec, and the smaller rules.
+NOTES.md has the rules that must always hold, and the smaller ones.
