@@ -1,7 +1,7 @@
 # Notes
 
 ## Open questions about the spec
-None.
+- **What should `drop` do if the interpreter is booked in that language?** The ticket doesn't say, and taking the language away would break rule 2. So it's refused until each of those proceedings is handed over with `replace`, or canceled. The ledger never reads the clock, so proceedings that are over count too. That means that someone whose certificate has lapsed can't lose a language that they've worked in, unless the record of that work is changed. A `drop` that takes effect from a date would settle it, if rule 2 may go by the languages that they had on the proceeding's date.
 
 ## Rules that must always hold
 1. No interpreter is in two proceedings at once. Both members of a team are taken for the whole proceeding, and not only for their own turns.
@@ -15,6 +15,8 @@ None.
 9. Nobody is assigned to a proceeding that overlaps their time away, even if only in their partner's turn.
 10. A hand-over changes only who works the leaver's turns. No time, and nobody else's turn, moves.
 11. An absence and all its hand-overs survive a crash together or not at all, with the very substitutes that were printed.
+12. Nobody loses a language unless a `drop` names both them and it.
+13. After a crash, a `drop` has taken away all of its languages or none.
 
 ## Other rules
 - Unless interpreters are asked for by name, the work goes to the free speakers with the fewest minutes booked on that date. A tie goes to whoever was added first. The first one chosen takes the first turn.
@@ -28,9 +30,11 @@ None.
 - A proceeding lies within one date, and so do an absence's hours. Times are those on the courthouse's clock, with no allowance for a change to daylight saving time.
 - No break is needed between proceedings, or next to an absence.
 - A proceeding of two hours or less has one interpreter, who works all of it.
-- Nobody is removed from the roster or renamed, or loses a language. Someone who has left is marked away for good.
+- Nobody is removed from the roster or renamed. Someone who has left is marked away for good.
+- A `drop` leaves the order of their other languages, their place on the roster and their time away as they were. A language that's given twice counts once, and one that's added back comes last.
+- A refused `drop` gives the first of these reasons: the first language given that they don't have, that they'd have none left, or all their proceedings in those languages, by date and start.
 - A name identifies a person, so two people who share one are taken for one.
-- The name of an interpreter, a language or a proceeding is the same whatever its invisible characters, its kind of dash or apostrophe, or its letters' width. Turkish ı and İ count as i. Accents do make a different name. A name is printed as it was first spelled.
-- If an earlier ledger already has two such spellings, they stay apart, and each is found by its own. For a language, add its speakers again with one of the two.
+- The name of an interpreter, a language or a proceeding is the same whatever its invisible characters, its kind of dash or apostrophe, or its letters' width. Turkish ı and İ count as i. Accents do make a different name. A name is printed as it was first spelled. Once nobody has a language, the next `add` of it sets its spelling afresh.
+- If an earlier ledger already has two such spellings, they stay apart, and each is found by its own. For a language, add its speakers again with one of the two, and drop the other.
 - A room is only a label, so two proceedings may share one. That's how a hearing in two languages is booked.
 - An option can't be given twice, except for `book`'s `--interpreter`.
