@@ -100,6 +100,7 @@ spec fn adds_no_lookalike(schedule: Schedule, change: Change) -> Bool {
       not other.name.looks_like(booked.name)
     }
     :extend(_, _, _) | :cancel(_, _) | :replace(_, _) | :away(_, _, _) | :back(_, _) => true
+    :drop_languages(_, _) => true
   }
 }
 

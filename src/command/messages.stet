@@ -1,10 +1,16 @@
 // The reasons that a command gives for failing.
 pub module
 
+import time { Date }
 import engine/ledger { StorageError }
+import rules/day { Proceeding }
 import rules/schedule { Refusal }
 import rules/staffing { StaffingProblem }
 import ./sheets { all_times, heading, times }
+
+fn headings(work: [(Date, Proceeding)]) -> Text {
+  work.map(((date, proceeding)) => heading(date, proceeding)).join("; ")
+}
 
 pub fn refusal(reason: Refusal) -> Text {
   match reason {
@@ -24,6 +30,10 @@ pub fn refusal(reason: Refusal) -> Text {
     :away(interpreter, date, stretches) =>
       "{interpreter.text} is away on {date}, {all_times(stretches)}"
     :wrong_hand_overs(leaver) => "the hand-overs don't match the work that {leaver.text} would miss"
+    :no_language_left(interpreter) =>
+      "{interpreter.text} would be left with no language, so add another first"
+    :still_assigned(interpreter, work) =>
+      "{interpreter.text} has to be replaced first in {headings(work)}"
   }
 }
 
@@ -37,10 +47,7 @@ pub fn staffing_problem(problem: StaffingProblem) -> Text {
       need = needed.with_noun("interpreter", "interpreters")
       "{times(span)} needs {need} for {language.text}, and {free} can be there for all of it"
     }
-    :no_substitute(leaver, work) => {
-      headings = work.map(((date, proceeding)) => heading(date, proceeding))
-      "there's no substitute for {leaver.text} in {headings.join("; ")}"
-    }
+    :no_substitute(leaver, work) => "there's no substitute for {leaver.text} in {headings(work)}"
   }
 }
 

@@ -27,6 +27,8 @@ pub fn Name.of(typed: Str) -> Name? {
 // which has to stay as it is in earlier ledgers.
 pub fn Name.looks_like(self, other: Name) -> Bool { @plain_spelling() == other.plain_spelling() }
 
+pub fn Name.is_among(self, names: [Name]) -> Bool { names.any(each => each.key == @key) }
+
 // Returns the known name that this one means, or this one if it's new. An exact match comes first,
 // because an earlier ledger may have two names that look the same.
 pub fn Name.as_known(self, known: [Name]) -> Name {

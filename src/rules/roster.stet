@@ -90,7 +90,7 @@ pub fn Roster.speaks(self, id: InterpreterId, language: Name) -> Bool {
   @has(id) and @interpreters[Int(id)].speaks(language)
 }
 
-// A rotation names people by their places, so this is all that may ever happen to a roster.
+// A rotation names people by their places, so a newcomer goes last.
 pub spec fn Roster.is_after_adding(self, earlier: Roster, name: Name, languages: [Name]) -> Bool {
   size = earlier.interpreters.size
   is_listed = any listed in earlier.interpreters { listed.name.key == name.key }
@@ -133,4 +133,30 @@ pub fn Roster.add(edit self, name: Name, languages: [Name]) {
   for language in languages {
     if not interpreter.speaks(language) { interpreter.languages.push(language) }
   }
+}
+
+// Returns the languages that they'd have left without these.
+pub fn Interpreter.languages_without(self, dropped: [Name]) -> List<Name> {
+  @languages.filter(spoken => not spoken.is_among(dropped))
+}
+
+// Everyone keeps their place. One of them loses these languages, and keeps the rest in order.
+pub spec fn Roster.is_after_dropping(
+  self,
+  earlier: Roster,
+  id: InterpreterId,
+  dropped: [Name],
+) -> Bool {
+  @interpreters.size == earlier.interpreters.size and every at, was in earlier.interpreters {
+    kept = was.languages.filter(spoken => every each in dropped { each.key != spoken.key })
+    @interpreters[at].name == was.name
+      and @interpreters[at].languages == if at == Int(id) { kept } else { was.languages }
+  }
+}
+
+pub fn Roster.drop(edit self, id: InterpreterId, languages: [Name]) {
+  proved require @has(id)
+  claim @is_after_dropping(old self, id, languages)
+
+  @interpreters[Int(id)].languages = @get(id).languages_without(languages)
 }

@@ -1,4 +1,4 @@
-import ./examples { named }
+import ./examples { ben, named }
 
 test "adding someone again gives them more languages" {
   var roster = Roster.new()
@@ -10,6 +10,17 @@ test "adding someone again gives them more languages" {
   expect roster.interpreters.size == 2 and roster.get(ana).name.text == "Ana"
   expect roster.get(ana).languages == [named("Spanish"), named("Portuguese")]
   expect roster.speaks(ana, named("portuguese")) and not roster.speaks(ana, named("French"))
+}
+
+test "dropping languages keeps the rest in order, and leaves other people alone" {
+  var roster = Roster.new()
+  languages = ["Spanish", "French", "Korean", "Mam", "Thai"].map(text => named(text))
+  for name in ["Ana", "Ben", "Cho"] { roster.add(named(name), languages) }
+
+  roster.drop(ben, [named("MAM"), named("Spanish"), named("spanish")])
+  kept = [named("French"), named("Korean"), named("Thai")]
+  expect roster.interpreters.map(each => each.languages) == [languages, kept, languages]
+  expect roster.find(named("Ben")) == ben
 }
 
 test "two names that look the same in an earlier ledger keep their places" {

@@ -25,6 +25,7 @@ pub type Change =
   | replace(leaver: InterpreterId, hand_over: HandOver)
   | away(leaver: InterpreterId, period: Period, hand_overs: List<HandOver>)
   | back(interpreter: InterpreterId, period: Period)
+  | drop_languages(interpreter: InterpreterId, languages: List<Name>)
 
 pub Change is Bytes { is_saved = true }
 
@@ -39,6 +40,8 @@ pub type Refusal =
   | already_on_team(interpreter: Name, existing: Proceeding)
   | away(interpreter: Name, date: Date, stretches: List<Span>)
   | wrong_hand_overs(leaver: Name)
+  | no_language_left(interpreter: Name)
+  | still_assigned(interpreter: Name, work: List<(Date, Proceeding)>)
 
 const empty_day = Day.new()
 
@@ -320,6 +323,36 @@ fn Schedule.absence_refusal(
   none
 }
 
+// Returns the interpreter's proceedings in any of these languages, in order of date and start.
+fn Schedule.work_in(self, id: InterpreterId, languages: [Name]) -> List<(Date, Proceeding)> {
+  var work = List<(Date, Proceeding)>()
+  for date, day in @days {
+    for _, proceeding in day.proceedings {
+      if proceeding.rotation.team.has(id) and proceeding.language.is_among(languages) {
+        work.push((date, proceeding))
+      }
+    }
+  }
+
+  work.sorted_by(each => (each.0.day_number(), each.1.rotation.span.start))
+}
+
+// Whoever is assigned has to speak the language, so work in it on any date holds up a drop.
+fn Schedule.drop_refusal(self, id: InterpreterId, languages: [Name]) -> Refusal? {
+  if not @roster.has(id) { return :not_on_roster(id) }
+  interpreter = @roster.get(id)
+  if languages.first_where(language => not interpreter.speaks(language)) is some(lacked) {
+    return :does_not_speak(interpreter.name, lacked)
+  }
+
+  if interpreter.languages_without(languages).is_empty() {
+    return :no_language_left(interpreter.name)
+  }
+
+  work = @work_in(id, languages)
+  if work.is_empty() { none } else { :still_assigned(interpreter.name, work) }
+}
+
 // Returns the reason that `apply` would refuse the change, if there is one.
 pub fn Schedule.refusal(self, change: Change) -> Refusal? {
   match change {
@@ -337,6 +370,7 @@ pub fn Schedule.refusal(self, change: Change) -> Refusal? {
     :replace(leaver, hand_over) => @hand_over_refusal(leaver, hand_over)
     :away(leaver, period, hand_overs) => @absence_refusal(leaver, period, hand_overs)
     :back(id, _) => if @roster.has(id) { none } else { :not_on_roster(id) }
+    :drop_languages(id, languages) => @drop_refusal(id, languages)
   }
 }
 
@@ -346,7 +380,7 @@ spec fn HandOver.is_about(self, date: Date, name: Name) -> Bool {
 
 spec fn Change.is_about(self, date: Date, name: Name) -> Bool {
   match self {
-    :add_interpreter(_, _) | :back(_, _) => false
+    :add_interpreter(_, _) | :back(_, _) | :drop_languages(_, _) => false
     :book(its_date, proceeding) => its_date == date and proceeding.name.key == name.key
     :extend(its_date, its_name, _) | :cancel(its_date, its_name) =>
       its_date == date and its_name.key == name.key
@@ -383,11 +417,13 @@ pub spec fn Schedule.is_after(self, earlier: Schedule, change: Change) -> Bool {
       and @absences.is_after_marking(earlier.absences, leaver, period, is_away: true)
       and every hand_over in hand_overs { @has_handed_over(earlier, leaver, hand_over) }
     :back(id, period) => @absences.is_after_marking(earlier.absences, id, period, is_away: false)
+    :drop_languages(id, languages) => @roster.is_after_dropping(earlier.roster, id, languages)
   }
 
   has_change
-    // Only adding an interpreter changes the roster.
-    and (change is :add_interpreter(_, _) or identical(@roster, earlier.roster))
+    // Only `add` and `drop` change the roster.
+    and (change is :add_interpreter(_, _) | :drop_languages(_, _)
+      or identical(@roster, earlier.roster))
     // Only `away` and `back` change who is away.
     and (change is :away(_, _, _) | :back(_, _) or identical(@absences, earlier.absences))
     // No other proceeding is touched.
@@ -415,6 +451,7 @@ pub fn Schedule.apply(edit self, change: Change) fails Refusal {
     :replace(leaver, hand_over) => @hand_over(leaver, hand_over)
     :away(leaver, period, hand_overs) => @send_away(leaver, period, hand_overs)
     :back(id, period) => @absences.clear(id, period)
+    :drop_languages(id, languages) => @roster.drop(id, languages)
   }
 }
 

@@ -141,3 +141,29 @@ test "only someone on the roster can be away, or back" {
   change = each(Change.away(nobody, period, []), Change.back(nobody, period))
   expect schedule.apply(change) fails :not_on_roster(_)
 }
+
+fn dropping(id: InterpreterId, languages: [Str]) -> Change {
+  :drop_languages(id, languages.map(text => named(text)))
+}
+
+test "only a language that they have can be dropped, and never their last" {
+  var schedule = small_court()
+  expect schedule.apply(dropping(InterpreterId(3), ["Korean"])) fails :not_on_roster(_)
+  expect schedule.apply(dropping(ana, ["Spanish", "Korean"])) fails :does_not_speak(_, _)
+  expect schedule.apply(dropping(ben, ["Korean", "Spanish"])) fails :no_language_left(_)
+
+  schedule.apply(dropping(ben, ["Spanish", "SPANISH"]))
+  expect schedule.roster.get(ben).languages == [named("Korean")]
+}
+
+test "nobody drops the language of a proceeding that they're assigned to" {
+  var schedule = with_trial()
+  schedule.apply(:add_interpreter(named("Ben"), [named("Mam")]))
+  schedule.apply(:add_interpreter(named("Cho"), [named("Spanish")]))
+  expect schedule.apply(dropping(ben, ["Mam", "SPANISH"])) fails :still_assigned(_, _)
+
+  // Neither their work in another language nor other people's work is in the way.
+  schedule.apply(dropping(ben, ["Mam"]))
+  schedule.apply(each(Change.replace(ben, trial_to(cho)), :cancel(monday, named("trial"))))
+  schedule.apply(dropping(ben, ["Spanish"]))
+}
