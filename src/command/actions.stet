@@ -18,7 +18,7 @@ import ./sheets
 
 spec fn is_meant_to_save(command: Command) -> Bool {
   match command {
-    :add(_, _) | :cancel(_, _) | :back(_, _) => true
+    :add(_, _) | :drop(_, _) | :cancel(_, _) | :back(_, _) => true
     :book(_, _, options) => not options.dry_run
     :extend(_, _, options) => not options.dry_run
     :replace(_, _, _, options) => not options.dry_run
@@ -48,6 +48,9 @@ spec fn carries_out(schedule: Schedule, change: Change, command: Command) -> Boo
         } else {
           typed.name
         })
+      and languages == schedule.roster.as_spoken(spoken.map(language => language.name))
+    :drop(who, spoken) => change is :drop_languages(id, languages)
+      and schedule.roster.find(who.name) == id
       and languages == schedule.roster.as_spoken(spoken.map(language => language.name))
     :book(date, typed, options) => change is :book(its_date, booked)
       and its_date == date
@@ -149,6 +152,7 @@ pub fn run(folder: Path, command: Command) -> Text fails Refusal | StaffingProbl
 
   match command {
     :add(typed, languages) => add(folder, typed.name, languages.map(language => language.name))
+    :drop(who, languages) => drop(folder, who.name, languages.map(language => language.name))
     :interpreters(options) => sheets.roster(Ledger.open(folder).schedule(), options.on)
     :book(date, typed, options) => book(folder, date, typed.name, options)
     :extend(date, typed, options) => extend(folder, date, typed.name, options)
@@ -166,6 +170,14 @@ fn add(folder: Path, typed: Name, spoken: [Name]) -> Text {
   languages = ledger.schedule().roster.as_spoken(spoken)
   saved = ledger.hold(:add_interpreter(name, languages)).commit()
   id = saved.schedule().roster.find(name) else panic("they were just added")
+  sheets.interpreter(saved.schedule().roster.get(id))
+}
+
+fn drop(folder: Path, who: Name, spoken: [Name]) -> Text {
+  ledger = Ledger.open(folder)
+  id = interpreter_named(ledger.schedule(), who)
+  languages = ledger.schedule().roster.as_spoken(spoken)
+  saved = ledger.hold(:drop_languages(id, languages)).commit()
   sheets.interpreter(saved.schedule().roster.get(id))
 }
 

@@ -489,6 +489,16 @@ test "absences from a full court agree with the model" (leaves: List<(Leave, Boo
   }
 }
 
+test "of an earlier ledger's two spellings of a language, only the one that's typed is dropped" {
+  (plain, pasted) = (Spelling.plain, Spelling.with_invisible)
+  both = [plain.typed("Mam").name, pasted.typed("Mam").name]
+  _ = Ledger.open_or_create("court").hold(:add_interpreter(named("Ana"), both)).commit()
+
+  (dropped, kept) = each((plain, pasted), (pasted, plain))
+  expect output_of(:drop(plain.typed("Ana"), [dropped.shouted("Mam")]))
+    == "Ana: {kept.typed("Mam")}\n"
+}
+
 fn expect_same_but_for_spelling(plain: Command, respelled: Command) {
   printed =
     output_of(respelled, "respelled").map(text => unicode.nfkc(text.replace("\u{200b}", "")))

@@ -18,6 +18,7 @@ pub Arguments is cli.Cli { data as "--data FOLDER", command as "COMMAND" }
 
 pub type Command =
   | add(name: TypedName, languages: Languages)  // add an interpreter, or give one more languages
+  | drop(name: TypedName, languages: Languages)  // take languages away from an interpreter
   | interpreters(ShowRoster)  // list the interpreters and their languages
   | book(date: Date, proceeding: TypedName, Book)  // book a proceeding, and print its turns
   | extend(date: Date, proceeding: TypedName, Extend)  // give a proceeding a later end
