@@ -64,6 +64,7 @@ fn Leave.line(self, word: Str) -> Text {
 
 type Step =
   | add(Person, Language, Language?)
+  | drop(Person, Language, Language?)
   | book(Weekday, Case, Time, Time, Language, Wanted, is_dry_run: Bool)
   | extend(Weekday, Case, Time, Person?, is_dry_run: Bool)
   | cancel(Weekday, Case)
@@ -81,6 +82,7 @@ data Hearing {
 }
 
 data Model {
+  people: List<Person> = [],
   skills: List<(Person, Language)> = [],
   hearings: List<Hearing> = [],
   marks: List<(Leave, Bool)> = [],  // The last one to cover a minute says if they're away then.
@@ -100,12 +102,6 @@ fn Model.time_away(self, person: Person, day: Weekday) -> List<(Int, Text)> {
   }
 
   runs
-}
-
-fn Model.people(self) -> List<Person> {
-  var people = List<Person>()
-  for (person, _) in @skills { people.push_unique(person) }
-  people
 }
 
 fn Model.minutes_at_work(self, person: Person, day: Weekday, start: Int, end: Int) -> Int {
@@ -137,7 +133,7 @@ fn Model.staffed(self, take hearing: Hearing, wanted: [Person]) -> Hearing? {
 
   needed = if hearing.end - hearing.start > 120 { 2 } else { 1 }
   while hearing.team.size < needed {
-    free = @people().filter(person => @can_work(person, hearing) and not hearing.team.has(person))
+    free = @people.filter(person => @can_work(person, hearing) and not hearing.team.has(person))
     hearing.team.push(try free.min_by(person => @minutes_at_work(person, hearing.day, 0, 1440)))
   }
 
@@ -154,7 +150,7 @@ fn Model.position(self, day: Weekday, case: Case) -> Int? {
 fn Model.hand_over(edit self, at: Int, leaver: Person, wanted: Person?, is_dry_run: Bool) -> Text? {
   hearing = copy @hearings[at]
   place = try hearing.team.find(leaver)
-  free = @people().filter(person => @can_work(person, hearing) and not hearing.team.has(person))
+  free = @people.filter(person => @can_work(person, hearing) and not hearing.team.has(person))
   allowed = free.filter(person => wanted is none or wanted == person)
   substitute = try allowed.min_by(person => @minutes_at_work(person, hearing.day, 0, 1440))
   @hearings[at].team[place] = substitute
@@ -184,8 +180,21 @@ fn Model.send_away(edit self, leave: Leave, is_dry_run: Bool) -> Text? {
 fn Model.carry_out(edit self, step: Step) -> Text? {
   match step {
     :add(person, language, another) => {
+      @people.push_unique(person)
       @skills.push_unique((person, language))
       if another is some(second) { @skills.push_unique((person, second)) }
+      @listing(person)
+    }
+    :drop(person, language, another) => {
+      lost = [(person, language), (person, another else language)]
+      left = @skills.filter(skill => not lost.has(skill))
+      if not lost.all(skill => @skills.has(skill)) { return none }
+      if not left.any(skill => skill.0 == person) { return none }
+      if not @hearings.all(each => each.team.all(member => left.has((member, each.language)))) {
+        return none
+      }
+
+      @skills = left
       @listing(person)
     }
     :book(day, case, one, other, language, wanted, is_dry_run) => {
@@ -217,14 +226,14 @@ fn Model.carry_out(edit self, step: Step) -> Text? {
       printed
     }
     :away(leave, is_dry_run) => {
-      if not @people().has(leave.person) { return none }
+      if not @people.has(leave.person) { return none }
       var later = copy self
       printed = try later.send_away(leave, is_dry_run)
       if not is_dry_run { self = later }
       printed
     }
     :back(leave) => {
-      if not @people().has(leave.person) { return none }
+      if not @people.has(leave.person) { return none }
       @marks.push((leave, false))
       leave.line("back")
     }
@@ -289,7 +298,7 @@ fn Model.work(self, person: Person, day: Weekday) -> List<Hearing> {
 
 // Returns none for someone who isn't on the roster.
 fn Model.sheet(self, person: Person, day: Weekday) -> Text? {
-  if not @people().has(person) { return none }
+  if not @people.has(person) { return none }
   var entries = @work(person, day).map(each => (each.start, each.lines_for(person)))
   if entries.is_empty() { entries.push((-1, "  nothing is booked\n")) }
   for (start, when) in @time_away(person, day) { entries.push((start, "  {when}  away\n")) }
@@ -297,7 +306,7 @@ fn Model.sheet(self, person: Person, day: Weekday) -> Text? {
 }
 
 fn Model.sheets(self, day: Weekday) -> Text {
-  working = @people().filter(person => not @work(person, day).is_empty())
+  working = @people.filter(person => not @work(person, day).is_empty())
   pages = working.filter_map(person => @sheet(person, day))
   if pages.is_empty() { "Nothing is booked on {day.date}\n" } else { pages.join("\n") }
 }
@@ -342,6 +351,12 @@ fn command_for(step: Step, spelling: Spelling = :plain) -> Command {
     :add(person, language, some(another)) => :add(spelling.typed(person.name), [
       spelling.typed(language.name),
       spelling.typed(another.name),
+    ])
+    :drop(person, language, none) =>
+      :drop(spelling.shouted(person.name), [spelling.shouted(language.name)])
+    :drop(person, language, some(another)) => :drop(spelling.shouted(person.name), [
+      spelling.shouted(language.name),
+      spelling.shouted(another.name),
     ])
     :book(day, case, one, other, language, wanted, dry_run) => :book(
       day.date,
@@ -388,11 +403,11 @@ fn output_of(command: Command, folder: Path = "court") -> Text? {
 }
 
 fn expect_same_sheets(model: Model) {
-  expect output_of(show_roster()) == model.people().map(person => model.listing(person)).join("")
+  expect output_of(show_roster()) == model.people.map(person => model.listing(person)).join("")
   for day in Weekday.all {
     expect output_of(:day(day.date, ShowDay { interpreter: none })) == model.sheets(day)
     expect output_of(show_roster(day.date))
-      == model.people().map(person => model.listing_on(person, day)).join("")
+      == model.people.map(person => model.listing_on(person, day)).join("")
     for person in Person.all {
       expect output_of(show_day_of(person, day)) == model.sheet(person, day)
     }
@@ -466,6 +481,18 @@ test "every replacement that can be asked for agrees with the model" {
   for is_dry_run in [true, false] {
     compare(edit model, :replace(day, case, leaver, wanted, is_dry_run))
   }
+}
+
+// Ben and Ana each have work in one of their two languages, and Cho has only one.
+test "every drop that can be asked for agrees with the model" {
+  var model = opened_court()
+  compare(edit model, :add(:ben, :korean, none))
+
+  (person, language) = (each(Person.all), each(Language.all))
+  another: Language? = if each(false, true) { each(Language.all) } else { none }
+  compare(edit model, :drop(person, language, another))
+  compare(edit model, :book(:mon, :c, :t1200, :t1415, language, [], false))
+  compare(edit model, :add(person, language, none))
 }
 
 // Ben has three hearings on Monday and one on Tuesday, and there are substitutes to choose among.
