@@ -697,6 +697,26 @@ test "the substitutes that were printed survive, whatever fails next" with scena
   })
 }
 
+const two_drops = "drop Ben Korean Mam"
+
+fn with_languages_for_ben(scene: fn()) {
+  in_court(() => {
+    _ = output_of("add Ben Mam")
+    scene()
+  })
+}
+
+test "whatever fails, a drop takes away all of its languages or none" with scenarios {
+  with_languages_for_ben(() => check_all_or_nothing(two_drops, reads: whole_state))
+}
+
+// Together they would leave Ben with no language, or with work in one that he has lost.
+test "a drop and a rival command at once act as if one ran after the other" with scenarios {
+  rival = each("drop Ben Spanish", booking("plea", "09:00", "10:00", "Mam"))
+  (first, second) = each((two_drops, rival), (rival, two_drops))
+  with_languages_for_ben(() => check_concurrent(first, second, reads: whole_state))
+}
+
 // See test/kept/README.md.
 const kept_log_0: [u8] = embed "../test/kept/2027-01-07/assignments.0"
 const kept_log_1: [u8] = embed "../test/kept/2027-01-07/assignments.1"
@@ -730,6 +750,16 @@ test "a ledger from an earlier build knows its names, and takes new changes" wit
 
     expect output_of(booking("plea", "12:00", "13:00")).ends_with("12:00-13:00  Ben Okafor\n")
     _ = output_of("cancel 2027-01-11 plea")
+    power_loss()
+    expect_kept_sheets()
+  })
+}
+
+test "a ledger from before drops can have a language dropped" with scenarios {
+  with_kept_ledger(() => {
+    _ = output_of("add 'José Ruiz' Spansih")
+    expect output_of("drop 'JOSÉ RUIZ' spansih") == "José Ruiz: Spanish, Português\n"
+    expect complaint(1, "drop 'José Ruiz' Spanish").contains("has to be replaced first in")
     power_loss()
     expect_kept_sheets()
   })
