@@ -44,6 +44,12 @@ fn each_change(handle: fn(Change)) {
       handle(:book(date, Proceeding { name, room: named("{at}"), language: spanish, rotation }))
     }
   }
+
+  // These come last, where replay has the most proceedings to check them against.
+  for at in 0..interpreters {
+    handle(:add_interpreter(named("Interpreter-{at}"), [named("Spansih")]))
+    handle(:drop_languages(InterpreterId(at), [named("Spansih")]))
+  }
 }
 
 // A checkpoint holds ordinary records, and is synced only once.
@@ -82,4 +88,6 @@ fn main() {
   )
   expect_output("{program} back Interpreter-2 2033-11-14 --to 12:00", "is back on 2033-11-14")
   expect_output("{program} replace 2033-11-14 CR-2499-0 Interpreter-0", "Interpreter-2 replaces")
+  expect_output("{program} add Interpreter-299 Korean", "Interpreter-299: Spanish, Korean")
+  expect_output("{program} drop Interpreter-299 Spanish", "Interpreter-299: Korean")
 }
