@@ -65,6 +65,20 @@ pub fn Day.work_during(self, interpreter: InterpreterId, span: Span) -> List<Pro
   sorted
 }
 
+// Returns the interpreter's proceedings in any of these languages.
+pub fn Day.work_in(self, interpreter: InterpreterId, languages: [Name]) -> List<Proceeding> {
+  claim every each: Proceeding {
+    result.has(each)
+      == (@proceedings.get(each.name.key) == each
+        and each.rotation.team.has(interpreter)
+        and each.language.is_among(languages))
+  }
+
+  @proceedings
+    .filter((_, each) => each.rotation.team.has(interpreter) and each.language.is_among(languages))
+    .values()
+}
+
 // Adds a proceeding, in place of any that has the same name.
 pub fn Day.put(edit self, take proceeding: Proceeding) {
   proved require every member in proceeding.rotation.team.members() {

@@ -158,5 +158,11 @@ pub fn Roster.drop(edit self, id: InterpreterId, languages: [Name]) {
   proved require @has(id)
   claim @is_after_dropping(old self, id, languages)
 
+  // Everyone speaks just what they spoke before, but for what was dropped.
+  claim every other: InterpreterId, language: Name {
+    is_dropped = other == id and any each in languages { each.key == language.key }
+    @speaks(other, language) == ((old self).speaks(other, language) and not is_dropped)
+  }
+
   @interpreters[Int(id)].languages = @get(id).languages_without(languages)
 }

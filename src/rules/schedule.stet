@@ -325,20 +325,52 @@ fn Schedule.absence_refusal(
 
 // Returns the interpreter's proceedings in any of these languages, in order of date and start.
 fn Schedule.work_in(self, id: InterpreterId, languages: [Name]) -> List<(Date, Proceeding)> {
+  claim every date: Date, proceeding: Proceeding {
+    result.has((date, proceeding)) == @needs_languages(id, languages, date, proceeding)
+  }
+
   var work = List<(Date, Proceeding)>()
   for date, day in @days {
-    for _, proceeding in day.proceedings {
-      if proceeding.rotation.team.has(id) and proceeding.language.is_among(languages) {
-        work.push((date, proceeding))
-      }
+    invariant every its_date: Date, proceeding: Proceeding {
+      work.has((its_date, proceeding))
+        == (not _rest.has(its_date) and @needs_languages(id, languages, its_date, proceeding))
     }
+
+    work.append(day.work_in(id, languages).map(proceeding => (date, proceeding)))
   }
 
   work.sorted_by(each => (each.0.day_number(), each.1.rotation.span.start))
 }
 
+// The proceeding is booked on that date in one of the languages, with the interpreter on its team.
+spec fn Schedule.needs_languages(
+  self,
+  id: InterpreterId,
+  languages: [Name],
+  date: Date,
+  proceeding: Proceeding,
+) -> Bool {
+  @find(date, proceeding.name) == proceeding
+    and proceeding.rotation.team.members().has(id)
+    and any language in languages { language.key == proceeding.language.key }
+}
+
+// They have all of these languages and some other, and no work in these.
+spec fn Schedule.can_drop(self, id: InterpreterId, languages: [Name]) -> Bool {
+  @roster.has(id)
+    and (every language in languages { @roster.speaks(id, language) })
+    and (any kept in @roster.get(id).languages {
+      every language in languages { language.key != kept.key }
+    })
+    and every date: Date, proceeding: Proceeding {
+      not @needs_languages(id, languages, date, proceeding)
+    }
+}
+
 // Whoever is assigned has to speak the language, so work in it on any date holds up a drop.
 fn Schedule.drop_refusal(self, id: InterpreterId, languages: [Name]) -> Refusal? {
+  claim (result is none) == @can_drop(id, languages)
+
   if not @roster.has(id) { return :not_on_roster(id) }
   interpreter = @roster.get(id)
   if languages.first_where(language => not interpreter.speaks(language)) is some(lacked) {
@@ -451,8 +483,19 @@ pub fn Schedule.apply(edit self, change: Change) fails Refusal {
     :replace(leaver, hand_over) => @hand_over(leaver, hand_over)
     :away(leaver, period, hand_overs) => @send_away(leaver, period, hand_overs)
     :back(id, period) => @absences.clear(id, period)
-    :drop_languages(id, languages) => @roster.drop(id, languages)
+    :drop_languages(id, languages) => @drop_languages(id, languages)
   }
+}
+
+fn Schedule.drop_languages(edit self, id: InterpreterId, languages: List<Name>) {
+  proved require @can_drop(id, languages)
+  claim @is_after(old self, :drop_languages(id, languages))
+
+  prove every date, day in @days {
+    every _, proceeding in day.proceedings { not @needs_languages(id, languages, date, proceeding) }
+  }
+
+  @roster.drop(id, languages)
 }
 
 fn Schedule.send_away(
@@ -580,6 +623,26 @@ pub proof fn fair_hand_overs_are_accepted(
 ) {
   claim (schedule.refusal(:replace(leaver, hand_over)) is none)
     == schedule.allows(leaver, hand_over)
+}
+
+pub proof fn fair_drops_are_accepted(schedule: Schedule, id: InterpreterId, languages: List<Name>) {
+  claim (schedule.refusal(:drop_languages(id, languages)) is none)
+    == schedule.can_drop(id, languages)
+}
+
+// Whatever the change is, a language is only lost to a drop that names both it and its speaker.
+pub proof fn no_language_is_lost_unasked(
+  earlier: Schedule,
+  later: Schedule,
+  change: Change,
+  id: InterpreterId,
+  language: Name,
+) {
+  require later.is_after(earlier, change)
+  require earlier.roster.speaks(id, language), not later.roster.speaks(id, language)
+  claim change is :drop_languages(named, languages)
+    and named == id
+    and any each in languages { each.key == language.key }
 }
 
 // This states the harm minute by minute, with none of the code's tests for an overlap.
