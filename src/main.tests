@@ -785,6 +785,18 @@ test "a kept ledger with absences and hand-overs gives the sheets that were prin
   })
 }
 
+const drops_log_0: [u8] = embed "../test/kept/2027-01-07-drops/assignments.0"
+const drops_log_1: [u8] = embed "../test/kept/2027-01-07-drops/assignments.1"
+const drops_sheets: [u8] = embed "../test/kept/2027-01-07-drops/sheets.txt"
+
+test "a kept ledger with drops gives the roster and sheets that were printed then" with scenarios {
+  on_machine(() => {
+    write_file("data/assignments.0", drops_log_0)
+    write_file("data/assignments.1", drops_log_1)
+    expect_kept_sheets(drops_sheets)
+  })
+}
+
 test "a ledger whose log was lost isn't started afresh" with scenarios {
   with_kept_ledger(() => {
     if each(false, true) {
