@@ -32,6 +32,13 @@ There, `day` prints:
 - With `--dry-run`, `book` and `extend` say who would be assigned, and save nothing.
 - `day --interpreter NAME` prints one person's sheet. Adding someone again gives them more languages.
 
+### Taking a language away
+    dayledger drop "Ben Okafor" French
+
+- `drop` takes one or more languages from an interpreter, and prints their line. `add` can give one back, and it then comes last.
+- It's refused if they lack one of the languages, or would have none left. So to mend a typo in someone's only language, add the right one first.
+- It's also refused while they're assigned to a proceeding in one of those languages, even one that's over, since everyone assigned has to speak the language. The refusal names each of those. Hand them over with `replace` or cancel them, and try again.
+
 ### When someone is away
     dayledger away "Ana Ruiz" 2027-01-11 --from 11:00
     dayledger away "Ana Ruiz" 2027-02-01 --until 2027-02-12
@@ -56,7 +63,7 @@ There, `day` prints:
 | 4 | It's done, but the output couldn't be written. |
 
 ## The files
-The ledger is in the folder `data`, or the one that `--data FOLDER` names. The first `add` creates it. It holds a log of every change, which each command replays. With 250,000 proceedings and 30,000 absences, a command takes about a second at most, and about 100 MB of memory. A ledger from before `away` opens with nobody away. But once `away`, `back` or `replace` has saved a change, those earlier builds report it as damaged.
+The ledger is in the folder `data`, or the one that `--data FOLDER` names. The first `add` creates it. It holds a log of every change, which each command replays. With 250,000 proceedings and 30,000 absences, a command takes about a second at most, and about 100 MB of memory. At that size, each saved `drop` adds up to 5 ms to every command. A ledger from before `away` opens with nobody away. But once `away`, `back` or `replace` has saved a change, those earlier builds report it as damaged. So do builds from before `drop`, once that has saved one.
 
 After a crash, just run the next command. Repeating the one that was cut off never does its work twice. Commands that run at once take turns, and give up after waiting about a minute. Even `day` needs to write to the folder, since it makes sure that what it prints is on disk.
 
@@ -73,7 +80,8 @@ To back up, copy the whole folder while no command is running. A damaged record 
 - A hand-over changes only who works the leaver's turns. No time, and nobody else's turn, moves.
 - An absence hands over each of the leaver's proceedings that it overlaps, and touches no other. Any other change touches only the proceeding that it names, and a refused change touches nothing.
 - `away` marks exactly the time that it's given, `back` clears exactly that, and nothing else changes who is away.
-- A rotation names people by their places on the roster, and a place never changes its name. Nobody loses a language, or gains one that wasn't given to them.
+- A rotation names people by their places on the roster, and a place never changes its name. Nobody gains a language that wasn't given to them, or loses one unless a `drop` names both them and it.
+- A `drop` takes away all the languages that it names, and leaves the rest in order. The schedule accepts it exactly when they have each of those, have some other, and are assigned to no proceeding in any of those.
 
 **Of choosing a team** for a booking or an extension:
 - The interpreters who were asked for are on it, in that order, and an extension keeps those that it had.
@@ -86,7 +94,7 @@ To back up, copy the whole folder while no command is running. A damaged record 
 - Choosing only fails where nobody could stand in, and an absence's refusal then lists exactly those proceedings. The schedule accepts the substitutes that are chosen.
 
 **Of saving and replay:**
-- A command saves at most one change, which has the dates, name, times, room, languages and interpreters that were asked for. The rest of its team, and any substitutes, are chosen as above. An absence and all its hand-overs are one change, in one record.
+- A command saves at most one change, which has the dates, name, times, room, languages and interpreters that were asked for. The rest of its team, and any substitutes, are chosen as above. An absence and all its hand-overs are one change, in one record, and so are all the languages of a `drop`.
 - A change never adds a new spelling of an interpreter or a language that's on the roster, or of a proceeding that's booked on that date.
 - A dry run, `day`, `interpreters` and a command that exits with 1 or 2 save no change. Any other command only prints its result once the log has accepted its record.
 - The schedule after a commit is the one before it, with that change and nothing else. It's exactly the schedule that replaying the earlier records and the new one gives.
@@ -98,10 +106,11 @@ To back up, copy the whole folder while no command is running. A damaged record 
 - **At the command's two ends.** They begin once the command line has been read, and end at the schedule and its turns. They don't cover the printed text, or show that a command goes on to save a team or a substitute that was found.
 
 ### Only tested
-- That the files give the printed rotations and substitutes after a crash, and an absence with all its hand-overs or none. Simulations kill each command, cut the power and fail the disk at its file operations, and run commands at once.
-- That a ledger from an earlier build gives the sheets that were printed then. test/kept has two.
+- That the files give the printed rotations and substitutes after a crash, an absence with all its hand-overs or none, and a `drop` with all its languages or none. Simulations kill each command, cut the power and fail the disk at its file operations, and run commands at once.
+- That a ledger from an earlier build gives the sheets that were printed then. test/kept has three.
 - That fair commands succeed, and what each one prints, including dry runs and one person's sheet. These are compared with a slow model.
 - That the refusal says "away" when someone who is away was asked for.
+- Which reason a refused `drop` gives, and that a language that nobody has any more is spelled afresh.
 - Which spellings match. Every Unicode character is tried in its other cases and forms.
 - Reading the command line.
 - Reporting damage. A bit is flipped in each byte of a log's records in turn, and the ledger has to be refused or give the same sheets.
