@@ -505,6 +505,7 @@ const full_court: List<Step> = [
 ]
 
 test "absences from a full court agree with the model" (leaves: List<(Leave, Bool)>) {
+  set_time_limit(120s)
   var model = opened_court()
   for step in full_court { compare(edit model, step) }
   for (leave, is_away) in leaves {
