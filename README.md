@@ -71,22 +71,27 @@ To back up, copy the whole folder while no command is running. A damaged record 
 
 ## What's proved, and what's tested
 ### Proved
+The *schedule* is all that the ledger knows: the roster, the proceedings and the time away.
+
 **Of every schedule,** whether it was just changed or replayed:
 - No interpreter is assigned to two proceedings that overlap, and everyone assigned speaks the language.
 - Nobody is assigned to a proceeding that overlaps their time away.
 - A proceeding of over two hours has exactly two different interpreters, and any other has one.
-- A team's turns alternate, cover the whole proceeding without gaps or overlaps, and last at most thirty minutes.
-- Extending a team's proceeding leaves each turn's start and interpreter as they were.
+- When there are two, their turns alternate, cover the whole proceeding without gaps or overlaps, and last at most thirty minutes.
+
+**Of every change:**
+- Extending a proceeding that already has two interpreters leaves each turn's start and interpreter as they were. (One that gains its second is split into turns from its start.)
 - A hand-over changes only who works the leaver's turns. No time, and nobody else's turn, moves.
 - An absence hands over each of the leaver's proceedings that it overlaps, and touches no other. Any other change touches only the proceeding that it names, and a refused change touches nothing.
 - `away` marks exactly the time that it's given, `back` clears exactly that, and nothing else changes who is away.
-- A rotation names people by their places on the roster, and a place never changes its name. Nobody gains a language that wasn't given to them, or loses one unless a `drop` names both them and it.
-- A `drop` takes away all the languages that it names, and leaves the rest in order. The schedule accepts it exactly when they have each of those, have some other, and are assigned to no proceeding in any of those.
+- Nobody is removed from the roster, renamed or moved on it, so a saved rotation always means the same people.
+- Nobody gains a language that wasn't given to them, or loses one unless a `drop` names both them and it.
+- A `drop` takes away all the languages that it names, and leaves the rest in order. The schedule refuses it just when the interpreter lacks one of them, would have none left, or is assigned to a proceeding in one of them.
 
 **Of choosing a team** for a booking or an extension:
 - The interpreters who were asked for are on it, in that order, and an extension keeps those that it had.
 - Any others are the free speakers with the least work on that date, and a tie goes to whoever was added first.
-- If the rules allow any such team, one is found and the schedule accepts it. A booking also needs an unused name, and an extension a booked proceeding and a later end.
+- If such a team is free, one is found and the schedule accepts it. That's provided that a booking's name is unused, or that an extension gives a booked proceeding a later end.
 
 **Of choosing a substitute:**
 - They speak the language, aren't on the team, and are neither booked nor away at any time in the proceeding.
@@ -97,13 +102,13 @@ To back up, copy the whole folder while no command is running. A damaged record 
 - A command saves at most one change, which has the dates, name, times, room, languages and interpreters that were asked for. The rest of its team, and any substitutes, are chosen as above. An absence and all its hand-overs are one change, in one record, and so are all the languages of a `drop`.
 - A change never adds a new spelling of an interpreter or a language that's on the roster, or of a proceeding that's booked on that date.
 - A dry run, `day`, `interpreters` and a command that exits with 1 or 2 save no change. Any other command only prints its result once the log has accepted its record.
-- The schedule after a commit is the one before it, with that change and nothing else. It's exactly the schedule that replaying the earlier records and the new one gives.
+- After a change is saved, the schedule is the one from before, with that change and nothing else. Replaying all the same records gives exactly that schedule.
 - A failed save is only reported as not saved if the log says that it's sure of that.
 
 ### Where the proofs stop
-- **At the log.** They take it that `server/wal` hands back the records that it accepted, in order, whatever has crashed. They're also about one build, and not about reading what an earlier one wrote.
-- **At names.** An interpreter is a place on the roster. Which spellings mean the same person, language or proceeding isn't proved.
-- **At the command's two ends.** They begin once the command line has been read, and end at the schedule and its turns. They don't cover the printed text, or show that a command goes on to save a team or a substitute that was found.
+- **At the files.** That a command gets back every saved record when it opens the ledger, even after a crash, is only tested. So is reading what an earlier build wrote.
+- **At names.** Which spellings mean the same person, language or proceeding is only tested. The proofs take each entry on the roster for a different person. So someone who was added as both José and Jose can be booked twice at once, or as their own partner.
+- **At the command's two ends.** The proofs begin once the command line has been read, and don't cover the printed text. That a command goes on to save a change that the schedule would accept is only tested.
 
 ### Only tested
 - That the files give the printed rotations and substitutes after a crash, an absence with all its hand-overs or none, and a `drop` with all its languages or none. Simulations kill each command, cut the power and fail the disk at its file operations, and run commands at once.
