@@ -17,6 +17,7 @@
 11. An absence and all its hand-overs survive a crash together or not at all, with the very substitutes that were printed.
 12. Nobody loses a language unless a `drop` names both them and it.
 13. After a crash, a `drop` has taken away all of its languages or none.
+14. Repeating a `cancel` or a `drop` never removes a second thing.
 
 ## Other rules
 - Unless interpreters are asked for by name, the work goes to the free speakers with the fewest minutes booked on that date. A tie goes to whoever was added first. The first one chosen takes the first turn.
@@ -35,6 +36,7 @@
 - A refused `drop` gives the first of these reasons: the first language given that they don't have, that they'd have none left, or all their proceedings in those languages, by date and start.
 - A name identifies a person, so two people who share one are taken for one.
 - The name of an interpreter, a language or a proceeding is the same whatever its invisible characters, its kind of dash or apostrophe, or its letters' width. Turkish ı and İ count as i. Accents do make a different name. A name is printed as it was first spelled. Once nobody has a language, the next `add` of it sets its spelling afresh.
-- If an earlier ledger already has two such spellings, they stay apart, and each is found by its own. For a language, add its speakers again with one of the two, and drop the other.
+- Where a ledger has two spellings of a name, a third finds the first of them, unless README.md says that it's refused. But `drop` prefers the interpreter's own.
+- A `drop` of a spelling that only someone else has is refused, even if the interpreter has a lookalike, since those are two languages.
 - A room is only a label, so two proceedings may share one. That's how a hearing in two languages is booked.
 - An option can't be given twice, except for `book`'s `--interpreter`.

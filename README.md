@@ -39,6 +39,11 @@ There, `day` prints:
 - It's refused if they lack one of the languages, or would have none left. So to mend a typo in someone's only language, add the right one first.
 - It's also refused while they're assigned to a proceeding in one of those languages, even one that's over, since everyone assigned has to speak the language. The refusal names each of those. Hand them over with `replace` or cancel them, and try again.
 
+### Two spellings of one name
+A ledger from an earlier build may have two spellings of one name side by side, such as `CR-7` and `CR–7`. They stay apart, and each is found by its own. To merge two of a language, add its speakers again with one, and drop the other.
+
+Once a date or an interpreter has had two such spellings side by side, `cancel` and `drop` there find that name only by its own spelling, apart from case and spaces, and refuse any other. That lasts after one of the two has gone, so that repeating a command can't remove the other. Copy the spelling from `day` or `interpreters`. Everywhere else, lookalikes work.
+
 ### When someone is away
     dayledger away "Ana Ruiz" 2027-01-11 --from 11:00
     dayledger away "Ana Ruiz" 2027-02-01 --until 2027-02-12

@@ -51,7 +51,10 @@ spec fn carries_out(schedule: Schedule, change: Change, command: Command) -> Boo
       and languages == schedule.roster.as_spoken(spoken.map(language => language.name))
     :drop(who, spoken) => change is :drop_languages(id, languages)
       and schedule.roster.find(who.name) == id
-      and languages == schedule.roster.as_spoken(spoken.map(language => language.name))
+      and languages.size == spoken.size
+      and every at, typed in spoken {
+        languages[at] == schedule.roster.language_to_drop(id, typed.name)
+      }
     :book(date, typed, options) => change is :book(its_date, booked)
       and its_date == date
       and booked.name == typed.name
@@ -72,7 +75,7 @@ spec fn carries_out(schedule: Schedule, change: Change, command: Command) -> Boo
       and if options.partner is some(partner) {
         rotation.team is :pair(_, second) and schedule.roster.find(partner.name) == second
       }
-    :cancel(date, typed) => change == :cancel(date, schedule.as_booked(date, typed.name))
+    :cancel(date, typed) => change == :cancel(date, schedule.day(date).name_to_cancel(typed.name))
     :replace(date, typed, who, options) => change is :replace(leaver, hand_over)
       and schedule.roster.find(who.name) == leaver
       and hand_over.date == date
@@ -176,7 +179,7 @@ fn add(folder: Path, typed: Name, spoken: [Name]) -> Text {
 fn drop(folder: Path, who: Name, spoken: [Name]) -> Text {
   ledger = Ledger.open(folder)
   id = interpreter_named(ledger.schedule(), who)
-  languages = ledger.schedule().roster.as_spoken(spoken)
+  languages = spoken.map(typed => ledger.schedule().roster.language_to_drop(id, typed))
   saved = ledger.hold(:drop_languages(id, languages)).commit()
   sheets.interpreter(saved.schedule().roster.get(id))
 }
@@ -213,7 +216,7 @@ fn extend(folder: Path, date: Date, typed: Name, options: Extend) -> Text {
 
 fn cancel(folder: Path, date: Date, typed: Name) -> Text {
   ledger = Ledger.open(folder)
-  name = ledger.schedule().as_booked(date, typed)
+  name = ledger.schedule().day(date).name_to_cancel(typed)
   proceeding = copy ledger.schedule().find(date, name) else fail Refusal.not_booked(date, name)
   sheets.cancellation(ledger.hold(:cancel(date, name)).commit().schedule().roster, date, proceeding)
 }

@@ -2,11 +2,11 @@
 import system { FakeDisk }
 import time { Date }
 import engine/ledger { Ledger, StorageError }
-import rules/examples { ana, hours, in_spanish, monday, named, tuesday }
+import rules/examples { ana, hours, in_spanish, monday, named, rotation_of, tuesday }
 import rules/schedule { Change, Refusal }
 import rules/staffing { StaffingProblem }
 import ./actions { run }
-import ./arguments { Command, ShowDay, ShowRoster, TypedName }
+import ./arguments { ClockTime, Command, Extend, Replace, ShowDay, ShowRoster, TypedName }
 
 with Fs, Disk, FileInfo, FileControl = FakeDisk.new()
 
@@ -58,6 +58,30 @@ test "a repeated drop leaves the language with the other spelling" {
   expect output_of(drop) == "Juan: Spanish, K'iche'\n"
   expect output_of(drop) is none
   expect roster() == "Juan: Spanish, K'iche'\nRosa: K'iche'\n"
+}
+
+test "where there have been two spellings, only cancel and drop need the exact one" {
+  save_languages("Ana", ["Spanish"])
+  save_languages("Ben", ["Spanish"])
+  save_hearing(monday, "CR-7", 9)
+  save_hearing(monday, "CR–7", 10)
+  save(:cancel(monday, named("CR–7")))
+
+  other = typed("CR–7")
+  longer = Extend { to: ClockTime { minute: 660 }, partner: none, dry_run: false }
+  expect run("court", :extend(monday, other, longer)).starts_with("Extended CR-7")
+  anyone = Replace { substitute: none, dry_run: false }
+  expect run("court", :replace(monday, other, typed("Ana"), anyone)).contains("Ana in CR-7")
+  expect output_of(:cancel(monday, other)) is none
+}
+
+test "a spelling isn't taken to have had another beside it because it was extended" {
+  save_languages("Ana", ["Spanish"])
+  save_hearing(monday, "CR-7", 9)
+  save(:cancel(monday, named("CR-7")))
+  save_hearing(monday, "CR–7", 9)
+  save(:extend(monday, named("CR–7"), rotation_of(hours(9, 11), [ana])))
+  expect run("court", :cancel(monday, typed("CR-7"))).starts_with("Canceled CR–7")
 }
 
 // Three spellings of one name, and another name. Each has its own hour, as a proceeding.

@@ -5,6 +5,7 @@ import bytes { Bytes }
 import ./name { Name }
 import ./rotation { InterpreterId, Rotation }
 import ./span { Span }
+import ./turnover { Turnover }
 
 pub data Proceeding { name: Name, room: Name, language: Name, rotation: Rotation }
 
@@ -22,7 +23,7 @@ spec fn are_compatible(one: Rotation, other: Rotation) -> Bool {
 }
 
 // The proceedings are listed by the keys of their names.
-pub type Day { pub readonly proceedings: Map<Text, Proceeding> }
+pub type Day { pub readonly proceedings: Map<Text, Proceeding>, turnover: Turnover }
   claim every key, proceeding in @proceedings { key == proceeding.name.key }
 
   // No interpreter is assigned to two proceedings that overlap.
@@ -30,7 +31,16 @@ pub type Day { pub readonly proceedings: Map<Text, Proceeding> }
     every b, other in @proceedings { a == b or are_compatible(one.rotation, other.rotation) }
   }
 
-pub fn Day.new() -> Day { Day { proceedings: Map() } }
+pub fn Day.new() -> Day { Day { proceedings: Map(), turnover: Turnover.new() } }
+
+pub fn Day.names(self) -> List<Name> { @proceedings.values().map(proceeding => proceeding.name) }
+
+// Returns the name of the proceeding that a `cancel` means. Once two spellings have been booked
+// side by side, that's the typed one, or else a repeat would find the other.
+pub fn Day.name_to_cancel(self, typed: Name) -> Name {
+  names = @names()
+  if @turnover.has_had_two(typed, names) { typed } else { typed.as_known(names) }
+}
 
 // Returns a proceeding, other than the one called `except`, that needs the interpreter in `span`.
 pub fn Day.clash(self, interpreter: InterpreterId, span: Span, except: Name) -> read Proceeding? {
@@ -85,10 +95,13 @@ pub fn Day.put(edit self, take proceeding: Proceeding) {
     @clash(member, proceeding.rotation.span, proceeding.name) is none
   }
 
+  if not @proceedings.has(proceeding.name.key) { @turnover.note_arrival(proceeding.name) }
   @proceedings.put(proceeding.name.key, proceeding)
 }
 
-pub fn Day.remove(edit self, name: Name) { _ = @proceedings.swap_remove(name.key) }
+pub fn Day.remove(edit self, name: Name) {
+  if @proceedings.swap_remove(name.key) is some(removed) { @turnover.note_removal([removed.name]) }
+}
 
 // Returns the proceedings by their start, and then by name.
 pub fn Day.in_order(self) -> List<Proceeding> {

@@ -27,6 +27,8 @@ pub fn Name.of(typed: Str) -> Name? {
 // which has to stay as it is in earlier ledgers.
 pub fn Name.looks_like(self, other: Name) -> Bool { @plain_spelling() == other.plain_spelling() }
 
+pub fn Name.could_mean(self, other: Name) -> Bool { other.key == @key or other.looks_like(self) }
+
 pub fn Name.is_among(self, names: [Name]) -> Bool { names.any(each => each.key == @key) }
 
 // Returns the known name that this one means, or this one if it's new. An exact match comes first,

@@ -3,8 +3,13 @@ pub module
 
 import ./name { Name }
 import ./rotation { InterpreterId }
+import ./turnover { Turnover }
 
-pub type Interpreter { pub readonly name: Name, pub readonly languages: List<Name> }
+pub type Interpreter {
+  pub readonly name: Name,
+  pub readonly languages: List<Name>,
+  turnover: Turnover,
+}
 
 pub fn Interpreter.speaks(self, language: Name) -> Bool {
   @languages.any(spoken => spoken.key == language.key)
@@ -80,6 +85,16 @@ pub fn Roster.as_spoken(self, typed: [Name]) -> List<Name> {
   spelled
 }
 
+// Returns the language that a `drop` means. Once the interpreter has had two spellings side by
+// side, that's the typed one, or else a repeat would find the other.
+pub fn Roster.language_to_drop(self, id: InterpreterId, typed: Name) -> Name {
+  Interpreter { languages, turnover, .. } = @get(id)
+  if turnover.has_had_two(typed, languages) { return typed }
+
+  // Their own lookalike comes before anyone else's, but after anyone's exact spelling.
+  typed.as_known(languages + @languages())
+}
+
 pub fn Roster.has(self, id: InterpreterId) -> Bool { 0 <= Int(id) < @interpreters.size }
 
 // The id has to come from this roster.
@@ -127,11 +142,16 @@ pub fn Roster.add(edit self, name: Name, languages: [Name]) {
 
   at = @interpreters.find_where(interpreter => interpreter.name.key == name.key)
     else @interpreters.size
-  if at == @interpreters.size { @interpreters.push(Interpreter { name, languages: [] }) }
+  if at == @interpreters.size {
+    @interpreters.push(Interpreter { name, languages: [], turnover: Turnover.new() })
+  }
 
   edit interpreter = @interpreters[at]
   for language in languages {
-    if not interpreter.speaks(language) { interpreter.languages.push(language) }
+    if not interpreter.speaks(language) {
+      interpreter.languages.push(language)
+      interpreter.turnover.note_arrival(language)
+    }
   }
 }
 
@@ -164,5 +184,7 @@ pub fn Roster.drop(edit self, id: InterpreterId, languages: [Name]) {
     @speaks(other, language) == ((old self).speaks(other, language) and not is_dropped)
   }
 
-  @interpreters[Int(id)].languages = @get(id).languages_without(languages)
+  edit interpreter = @interpreters[Int(id)]
+  interpreter.turnover.note_removal(interpreter.languages.filter(each => each.is_among(languages)))
+  interpreter.languages = interpreter.languages_without(languages)
 }

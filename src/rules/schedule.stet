@@ -89,7 +89,7 @@ pub fn Schedule.as_booked(self, date: Date, typed: Name) -> Name {
       and every _, other in @day(date).proceedings { not other.name.looks_like(typed) }
   }
 
-  typed.as_known(@day(date).proceedings.values().map(proceeding => proceeding.name))
+  typed.as_known(@day(date).names())
 }
 
 // Returns the interpreter's proceedings that overlap the period, in order of date and start.

@@ -1,0 +1,31 @@
+// How the names in one place have come and gone: a date's proceedings, or someone's languages.
+import ./name { Name }
+
+type Move = came(key: Text) | went(List<Name>)
+
+// The moves since the first removal, from which any earlier list can be worked out. Comparing
+// spellings is too slow to do for each record that's replayed, so it waits until someone asks.
+pub type Turnover { moves: List<Move> }
+
+pub fn Turnover.new() -> Turnover { Turnover { moves: [] } }
+
+pub fn Turnover.note_arrival(edit self, name: Name) {
+  if not @moves.is_empty() { @moves.push(:came(name.key)) }
+}
+
+pub fn Turnover.note_removal(edit self, take names: List<Name>) { @moves.push(:went(names)) }
+
+// Returns true if two spellings of the typed name have ever been here side by side. The names that
+// are `present` are those that are here now.
+pub fn Turnover.has_had_two(self, typed: Name, present: [Name]) -> Bool {
+  var spellings = present.filter(each => typed.could_mean(each))
+  for move in reverse @moves {
+    if spellings.size > 1 { return true }
+    match move {
+      :came(key) => spellings.retain(each => each.key != key)
+      :went(names) => spellings.append(names.filter(each => typed.could_mean(each)))
+    }
+  }
+
+  spellings.size > 1
+}
