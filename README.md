@@ -92,6 +92,7 @@ The *schedule* is all that the ledger knows: the roster, the proceedings and the
 - Nobody is removed from the roster, renamed or moved on it, so a saved rotation always means the same people.
 - Nobody gains a language that wasn't given to them, or loses one unless a `drop` names both them and it.
 - A `drop` takes away all the languages that it names, and leaves the rest in order. The schedule refuses it just when the interpreter lacks one of them, would have none left, or is assigned to a proceeding in one of them.
+- A `cancel` or a `drop` that's repeated straight away is refused, however its names were spelled.
 
 **Of choosing a team** for a booking or an extension:
 - The interpreters who were asked for are on it, in that order, and an extension keeps those that it had.
@@ -121,6 +122,7 @@ The *schedule* is all that the ledger knows: the roster, the proceedings and the
 - That fair commands succeed, and what each one prints, including dry runs and one person's sheet. These are compared with a slow model.
 - That the refusal says "away" when someone who is away was asked for.
 - Which reason a refused `drop` gives, and that a language that nobody has any more is spelled afresh.
+- That `cancel` and `drop` need the exact spelling just where there have been two, and go on needing it after other changes.
 - Which spellings match. Every Unicode character is tried in its other cases and forms.
 - Reading the command line.
 - Reporting damage. A bit is flipped in each byte of a log's records in turn, and the ledger has to be refused or give the same sheets.

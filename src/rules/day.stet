@@ -23,7 +23,7 @@ spec fn are_compatible(one: Rotation, other: Rotation) -> Bool {
 }
 
 // The proceedings are listed by the keys of their names.
-pub type Day { pub readonly proceedings: Map<Text, Proceeding>, turnover: Turnover }
+pub type Day { pub readonly proceedings: Map<Text, Proceeding>, pub readonly turnover: Turnover }
   claim every key, proceeding in @proceedings { key == proceeding.name.key }
 
   // No interpreter is assigned to two proceedings that overlap.
@@ -38,6 +38,9 @@ pub fn Day.names(self) -> List<Name> { @proceedings.values().map(proceeding => p
 // Returns the name of the proceeding that a `cancel` means. Once two spellings have been booked
 // side by side, that's the typed one, or else a repeat would find the other.
 pub fn Day.name_to_cancel(self, typed: Name) -> Name {
+  claim if @proceedings.get(result.key) is some(found) { typed.could_mean(found.name) }
+  claim if @proceedings.has(typed.key) or @turnover.has_just_lost(typed) { result.key == typed.key }
+
   names = @names()
   if @turnover.has_had_two(typed, names) { typed } else { typed.as_known(names) }
 }

@@ -8,7 +8,7 @@ import ./turnover { Turnover }
 pub type Interpreter {
   pub readonly name: Name,
   pub readonly languages: List<Name>,
-  turnover: Turnover,
+  pub readonly turnover: Turnover,
 }
 
 pub fn Interpreter.speaks(self, language: Name) -> Bool {
@@ -88,11 +88,19 @@ pub fn Roster.as_spoken(self, typed: [Name]) -> List<Name> {
 // Returns the language that a `drop` means. Once the interpreter has had two spellings side by
 // side, that's the typed one, or else a repeat would find the other.
 pub fn Roster.language_to_drop(self, id: InterpreterId, typed: Name) -> Name {
+  claim typed.could_mean(result)
+  claim if @speaks(id, result) { result == typed or @get(id).languages.has(result) }
+  claim if @speaks(id, typed) { result.key == typed.key }
+  claim if @get(id).turnover.has_just_lost(typed) and @speaks(id, result) {
+    result.key == typed.key
+  }
+
   Interpreter { languages, turnover, .. } = @get(id)
   if turnover.has_had_two(typed, languages) { return typed }
 
   // Their own lookalike comes before anyone else's, but after anyone's exact spelling.
-  typed.as_known(languages + @languages())
+  others = @languages().filter(each => not each.is_among(languages))
+  typed.as_known(languages + others)
 }
 
 pub fn Roster.has(self, id: InterpreterId) -> Bool { 0 <= Int(id) < @interpreters.size }
@@ -171,6 +179,11 @@ pub spec fn Roster.is_after_dropping(
     kept = was.languages.filter(spoken => every each in dropped { each.key != spoken.key })
     @interpreters[at].name == was.name
       and @interpreters[at].languages == if at == Int(id) { kept } else { was.languages }
+      and if at == Int(id) {
+        every lost in was.languages {
+          if lost.is_among(dropped) { @interpreters[at].turnover.just_removed().has(lost) }
+        }
+      }
   }
 }
 

@@ -443,7 +443,9 @@ pub spec fn Schedule.is_after(self, earlier: Schedule, change: Change) -> Bool {
     :extend(date, name, rotation) => earlier.find(date, name) is some(was)
       and rotation.extends(was.rotation)
       and @find(date, name) == Proceeding { ..was, rotation }
-    :cancel(date, name) => @find(date, name) is none
+    :cancel(date, name) => earlier.find(date, name) is some(was)
+      and @find(date, name) is none
+      and @day(date).turnover.just_removed().has(was.name)
     :replace(leaver, hand_over) => @has_handed_over(earlier, leaver, hand_over)
     :away(leaver, period, hand_overs) => earlier.is_cleared_by(hand_overs, leaver, period)
       and @absences.is_after_marking(earlier.absences, leaver, period, is_away: true)
@@ -643,6 +645,32 @@ pub proof fn no_language_is_lost_unasked(
   claim change is :drop_languages(named, languages)
     and named == id
     and any each in languages { each.key == language.key }
+}
+
+// However the name was typed, running a `cancel` again finds nothing more to remove.
+pub proof fn a_repeated_cancel_is_refused(
+  earlier: Schedule,
+  later: Schedule,
+  date: Date,
+  typed: Name,
+) {
+  require later.is_after(earlier, :cancel(date, earlier.day(date).name_to_cancel(typed)))
+  claim later.refusal(:cancel(date, later.day(date).name_to_cancel(typed))) is not none
+}
+
+// One of the typed languages is enough to show that the whole of a repeated `drop` is refused.
+pub proof fn a_repeated_drop_is_refused(
+  earlier: Schedule,
+  later: Schedule,
+  id: InterpreterId,
+  typed: Name,
+  dropped: List<Name>,
+  repeated: List<Name>,
+) {
+  require earlier.can_drop(id, dropped), later.is_after(earlier, :drop_languages(id, dropped))
+  require dropped.has(earlier.roster.language_to_drop(id, typed))
+  require repeated.has(later.roster.language_to_drop(id, typed))
+  claim not later.can_drop(id, repeated)
 }
 
 // This states the harm minute by minute, with none of the code's tests for an overlap.

@@ -1,4 +1,6 @@
 // How the names in one place have come and gone: a date's proceedings, or someone's languages.
+pub module
+
 import ./name { Name }
 
 type Move = came(key: Text) | went(List<Name>)
@@ -9,6 +11,15 @@ pub type Turnover { moves: List<Move> }
 
 pub fn Turnover.new() -> Turnover { Turnover { moves: [] } }
 
+// The names that were removed last, unless one has come since.
+pub spec fn Turnover.just_removed(self) -> [Name] {
+  if @moves.last() is some(:went(names)) { names } else { [] }
+}
+
+pub spec fn Turnover.has_just_lost(self, typed: Name) -> Bool {
+  any each in @just_removed() { typed.could_mean(each) }
+}
+
 pub fn Turnover.note_arrival(edit self, name: Name) {
   if not @moves.is_empty() { @moves.push(:came(name.key)) }
 }
@@ -18,8 +29,14 @@ pub fn Turnover.note_removal(edit self, take names: List<Name>) { @moves.push(:w
 // Returns true if two spellings of the typed name have ever been here side by side. The names that
 // are `present` are those that are here now.
 pub fn Turnover.has_had_two(self, typed: Name, present: [Name]) -> Bool {
+  claim if @has_just_lost(typed) and present.any(each => typed.could_mean(each)) { result }
+
   var spellings = present.filter(each => typed.could_mean(each))
-  for move in reverse @moves {
+  for at, move in reverse @moves {
+    invariant if @has_just_lost(typed) and present.any(each => typed.could_mean(each)) {
+      spellings.size > if at == @moves.size { 0 } else { 1 }
+    }
+
     if spellings.size > 1 { return true }
     match move {
       :came(key) => spellings.retain(each => each.key != key)
