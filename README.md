@@ -118,7 +118,7 @@ The *schedule* is all that the ledger knows: the roster, the proceedings and the
 
 ### Only tested
 - That the files give the printed rotations and substitutes after a crash, an absence with all its hand-overs or none, and a `drop` with all its languages or none. Simulations kill each command, cut the power and fail the disk at its file operations, and run commands at once.
-- That a ledger from an earlier build gives the sheets that were printed then. test/kept has three.
+- That a ledger from an earlier build gives the sheets that were printed then. test/kept has four.
 - That fair commands succeed, and what each one prints, including dry runs and one person's sheet. These are compared with a slow model.
 - That the refusal says "away" when someone who is away was asked for.
 - Which reason a refused `drop` gives, and that a language that nobody has any more is spelled afresh.

@@ -797,6 +797,38 @@ test "a kept ledger with drops gives the roster and sheets that were printed the
   })
 }
 
+const spellings_log_0: [u8] = embed "../test/kept/2027-01-07-spellings/assignments.0"
+const spellings_log_1: [u8] = embed "../test/kept/2027-01-07-spellings/assignments.1"
+const spellings_sheets: [u8] = embed "../test/kept/2027-01-07-spellings/sheets.txt"
+
+// It has pairs that differ only in their apostrophes, languages with commas, and a freelancer.
+fn with_kept_spellings(scene: fn()) {
+  on_machine(() => {
+    write_file("data/assignments.0", spellings_log_0)
+    write_file("data/assignments.1", spellings_log_1)
+    scene()
+  })
+}
+
+test "a kept ledger with lookalikes gives the roster and sheets that were printed then"
+    with scenarios {
+  with_kept_spellings(() => expect_kept_sheets(spellings_sheets))
+}
+
+test "of a kept ledger's pairs, only the spelling that's typed is removed" with scenarios {
+  with_kept_spellings(() => {
+    expect output_of("cancel 2027-01-11 SAʿD").ends_with("which frees Saʿid and Sa'id\n")
+    expect complaint(1, "cancel 2027-01-11 SAʿD") == "SAʿD isn't booked on 2027-01-11"
+    expect output_of("drop Eve Meꞌphaa") == "Eve: Me'phaa, Mam\n"
+    expect complaint(1, "drop Eve Meꞌphaa") == "Eve doesn't speak Meꞌphaa"
+
+    // Ben has only ever had one, though Ana's comes first on the roster.
+    _ = output_of("add Ben Mam")
+    _ = output_of("cancel 2027-01-12 CR–1")
+    expect output_of("drop Ben Me’phaa") == "Ben: Mam\n"
+  })
+}
+
 test "a ledger whose log was lost isn't started afresh" with scenarios {
   with_kept_ledger(() => {
     if each(false, true) {
