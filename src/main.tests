@@ -47,6 +47,7 @@ test "an invisible character doesn't put someone on the roster twice" with scena
 test "another way of typing a name doesn't make one person a team of two" with scenarios {
   (listed, retyped) = each(
     ("Sean O'Brien", "Sean O\u{2019}Brien"),
+    ("Saʿid", "Sa'id"),
     ("Mary-Jo Lee", "Mary\u{2011}Jo Lee"),
     ("Ali Yılmaz", "ALI YILMAZ"),
     ("İpek Işık", "ipek ışık"),
@@ -428,6 +429,15 @@ test "a language whose name was pasted is found when it's typed" with scenarios 
     expect output_of(booking("trial", "09:00", "12:00", "\"K'iche'\""))
       .contains("09:00-09:30  Juan\n  09:30-10:00  Rosa\n")
     expect output_of("interpreters") == "Juan: {pasted}\nRosa: {pasted}\n"
+  })
+}
+
+test "a language is the same with a saltillo, an apostrophe or a geresh" with scenarios {
+  on_machine(() => {
+    _ = output_of("add Ana Meꞌphaa")
+    expect output_of("add Ben \"Me'phaa\"") == "Ben: Meꞌphaa\n"
+    expect output_of(booking("CR-2", "09:00", "11:15", "Me\u{5f3}phaa"))
+      == "Booked CR-2 (Meꞌphaa, room 4B) on 2027-01-11, 09:00-11:15\n{five_turns("Ana", "Ben")}"
   })
 }
 
