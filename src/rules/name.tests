@@ -38,8 +38,28 @@ test "no kind of dash makes another name" {
   for dash in chars_that_are("Dash") { expect within_name("{dash}").looks_like(within_name("-")) }
 }
 
-test "no kind of apostrophe or quotation mark makes another name" {
-  for mark in "‘’‚‛ʻʼʹ′`´＇".chars { expect within_name("{mark}").looks_like(within_name("'")) }
+// README.md promises just these, so the two lists change together.
+const apostrophes =
+  "'`´‘’‚‛′\u{2b9}\u{2bb}\u{2bc}\u{2bd}\u{2be}\u{2bf}\u{55a}\u{5f3}\u{a78b}\u{a78c}"
+
+const other_forms = "\u{374}\u{384}\u{1fef}\u{1ffd}\u{ff07}\u{ff40}"
+
+test "of all characters, just the listed ones count as apostrophes" {
+  straight = within_name("'")
+  matching = chars_that_are("Assigned").filter(char => within_name("{char}").looks_like(straight))
+  expect matching == "{apostrophes}{other_forms}".char_list().sorted()
+}
+
+test "any two apostrophes match, wherever they are in a name" {
+  shape = each("_Ali", "Sa_id", "Ala_", "Abd _Ali", "Ala_ Din", "K_iche_")
+  for one in apostrophes.chars {
+    for other in apostrophes.chars {
+      expect named(shape.replace("_", "{one}")).looks_like(named(shape.replace("_", "{other}")))
+    }
+  }
+}
+
+test "no kind of quotation mark makes another name" {
   for mark in "“”„\u{201f}\u{ff02}".chars {
     expect within_name("{mark}").looks_like(within_name("\""))
   }
@@ -54,7 +74,7 @@ test "an invisible character is no name by itself, and doesn't make another name
 
 // Taking two people for one would give each the other's languages.
 test "other letters, digits, accents and marks make different names" {
-  parts = "abcdefghijklmnopqrstuvwxyz0123456789éèñçşğíîżøłбжαβ李王김민محשל-'\"./ ".char_list()
+  parts = "abcdefghijklmnopqrstuvwxyz0123456789éèñçşșğíîżøłбжαβ李王김민محيیשל-'\"./ ".char_list()
   for one in parts {
     for other in parts {
       expect within_name("{one}").looks_like(within_name("{other}")) == (one == other)
