@@ -35,7 +35,7 @@
 - A `drop` leaves the order of their other languages, their place on the roster and their time away as they were. A language that's given twice counts once, and one that's added back comes last.
 - A refused `drop` gives the first of these reasons: the first language given that they don't have, that they'd have none left, or all their proceedings in those languages, by date and start.
 - A name identifies a person, so two people who share one are taken for one.
-- The name of an interpreter, a language or a proceeding is the same whatever its invisible characters, its kind of dash or apostrophe, or its letters' width. Turkish ı and İ count as i. Accents do make a different name. A name is printed as it was first spelled. Once nobody has a language, the next `add` of it sets its spelling afresh.
+- Once nobody has a language, the next `add` of it sets its spelling afresh.
 - Where a ledger has two spellings of a name, a third finds the first of them, unless README.md says that it's refused. But `drop` prefers the interpreter's own.
 - A `drop` of a spelling that only someone else has is refused, even if the interpreter has a lookalike, since those are two languages.
 - A room is only a label, so two proceedings may share one. That's how a hearing in two languages is booked.

@@ -26,7 +26,7 @@ There, `day` prints:
         turn 09:30-10:00
         turn 10:30-11:00
 
-- A proceeding is known by its date and its name, so two on one date need different names. Case, extra spaces and the kind of dash or apostrophe don't matter in any name, but accents do.
+- A proceeding is known by its date and its name, so two on one date need different names. "Names" below says which spellings match.
 - Times are HH:MM, from 00:00 to 24:00.
 - The ledger chooses the interpreters. To choose them yourself, give `book` an `--interpreter NAME` for each, or give `extend` a `--partner NAME`.
 - With `--dry-run`, `book` and `extend` say who would be assigned, and save nothing.
@@ -38,6 +38,24 @@ There, `day` prints:
 - `drop` takes one or more languages from an interpreter, and prints their line. `add` can give one back, and it then comes last.
 - It's refused if they lack one of the languages, or would have none left. So to mend a typo in someone's only language, add the right one first.
 - It's also refused while they're assigned to a proceeding in one of those languages, even one that's over, since everyone assigned has to speak the language. The refusal names each of those. Hand them over with `replace` or cancel them, and try again.
+
+### Names
+These make no difference to the name of an interpreter, a language or a proceeding, which is printed as it was first spelled:
+- Case, extra spaces and invisible characters. Turkish ı and İ count as i.
+- The forms that Unicode counts as compatible, such as full-width letters, ligatures, or an accent that's typed separately.
+- The kind of dash, for all that Unicode calls dashes.
+- The kind of double quotation mark, among `"` and U+201C to U+201F.
+- The kind of apostrophe, among those in this table and their full-width and Greek forms (U+FF07, U+FF40, U+0374, U+0384, U+1FEF and U+1FFD).
+
+| Apostrophes | Code points |
+|-|-|
+| On keyboards: ' \` ´ | U+0027, U+0060, U+00B4 |
+| Quotation marks and the prime: ‘ ’ ‚ ‛ ′ | U+2018 to U+201B, U+2032 |
+| Modifier letters: ʹ ʻ ʼ ʽ ʾ ʿ | U+02B9, U+02BB to U+02BF |
+| The Armenian apostrophe and the Hebrew geresh | U+055A, U+05F3 |
+| The saltillo: Ꞌ ꞌ | U+A78B, U+A78C |
+
+No list can hold every lookalike, and any other character makes a different name. So do accents. José and Jose are two people, and so are Ștefan with Ș (U+0218) and Ştefan with Ş (U+015E). Check `interpreters` before you add someone.
 
 ### Two spellings of one name
 A ledger from an earlier build may have two spellings of one name side by side, such as `CR-7` and `CR–7`. They stay apart, and each is found by its own. To merge two of a language, add its speakers again with one, and drop the other.

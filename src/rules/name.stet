@@ -70,7 +70,8 @@ fn visible(text: Str) -> Text {
 fn plain_char(char: Char) -> Char {
   match char {
     'ı' => 'i'  // Both have I as their capital.
-    '\u{2018}'..='\u{201b}' | '\u{2b9}' | '\u{2bb}' | '\u{2bc}' | '\u{2032}' | '`' => '\''
+    '\u{2018}'..='\u{201b}' | '\u{2032}' | '`' | '\u{55a}' | '\u{5f3}' => '\''
+    '\u{2b9}' | '\u{2bb}'..='\u{2bf}' | '\u{a78c}' => '\''  // Unicode files these as letters.
     '\u{201c}'..='\u{201f}' => '"'
     '\u{2212}' | '\u{2053}' => '-'  // Unicode files these two dashes elsewhere.
     else => if unicode.category(char) is :dash_punctuation { '-' } else { char }
