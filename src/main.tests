@@ -74,6 +74,18 @@ test "someone whose name is invisible isn't added" with scenarios {
   })
 }
 
+test "a direction mark in a pasted name is neither compared nor printed" with scenarios {
+  mark = each("\u{200e}", "\u{200f}", "\u{61c}")
+  on_machine(() => {
+    expect output_of("add '{mark}سعيد{mark}' '{mark}עברית'") == "سعيد: עברית\n"
+    expect output_of("add '{mark}Ruiz, Ben{mark}' עברית") == "Ruiz, Ben: עברית\n"
+    hours = "2027-01-11 {mark}CR-2 --from 09:00 --to 11:15"
+    expect output_of("book {hours} --language עברית{mark} --room 2{mark} --interpreter {mark}سعيد")
+      == "Booked CR-2 (עברית, room 2) on 2027-01-11, 09:00-11:15\n{five_turns("سعيد", "Ruiz, Ben")}"
+    expect complaint(2, "add '{mark} {mark}' Arabic").contains("can't be blank")
+  })
+}
+
 test "a mistyped folder isn't taken for an empty ledger" with scenarios {
   on_machine(() => {
     _ = output_of("--data court add Ana Spanish")
