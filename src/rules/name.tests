@@ -2,16 +2,20 @@ import ./examples { named }
 
 fn within_name(part: Str) -> Name { named("An{part}a") }
 
-fn chars_that_are(property: Str) -> List<Char> {
+fn all_that_are(property: Str) -> List<Char> {
   ranges = unicode.property_ranges(property) else panic("Unicode has that property")
   var chars = List<Char>()
   for range in ranges.chunks(2) {
     for code in range[0]..=range[1] {
-      if Char.of(u32(code)) is some(char) and not char.is_unsafe_to_print() { chars.push(char) }
+      if Char.of(u32(code)) is some(char) { chars.push(char) }
     }
   }
 
   chars
+}
+
+fn chars_that_are(property: Str) -> List<Char> {
+  all_that_are(property).filter(char => not garbles_a_sheet(char))
 }
 
 test "no character's case or form makes another name" {
@@ -69,6 +73,40 @@ test "an invisible character is no name by itself, and doesn't make another name
   for char in chars_that_are("Default_Ignorable_Code_Point") {
     expect Name.of("{char}") is none and Name.of("{char} {char}") is none
     expect within_name("{char}").looks_like(within_name(""))
+  }
+}
+
+const direction_marks = "\u{200e}\u{200f}\u{61c}"
+
+// The control characters, the line and paragraph separators, and those that set the direction of
+// a stretch of text.
+fn garbles_a_sheet(char: Char) -> Bool {
+  char is '\u{0}'..='\u{1f}' | '\u{7f}'..='\u{9f}' | '\u{2028}'..='\u{202e}'
+    | '\u{2066}'..='\u{2069}'
+}
+
+test "of all characters, just those that could garble a sheet are refused" {
+  for char in all_that_are("Assigned") {
+    expect (Name.of("An{char}a") is none) == garbles_a_sheet(char)
+  }
+}
+
+// Each of these is treated specially, by itself or for what's next to it.
+table Piece | text: Str {
+  letter    | "e"
+  arabic    | "س"
+  accent    | "\u{301}"
+  space     | " "
+  line_end  | "\n"
+  joiner    | "\u{200d}"
+  override  | "\u{202e}"
+}
+
+test "direction marks make no difference, wherever they are" (pieces: List<(Piece, Bool)>) {
+  for mark in direction_marks.chars {
+    marked = pieces.map(((piece, is_mark)) => if is_mark { "{mark}" } else { "{piece.text}" })
+    plain = pieces.filter(each => not each.1).map(each => "{each.0.text}")
+    expect Name.of(marked.join("")) == Name.of(plain.join(""))
   }
 }
 
