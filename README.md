@@ -57,6 +57,8 @@ These make no difference to the name of an interpreter, a language or a proceedi
 
 No list can hold every lookalike, and any other character makes a different name. So do accents. José and Jose are two people, and so are Ștefan with Ș (U+0218) and Ştefan with Ş (U+015E). Check `interpreters` before you add someone.
 
+The direction marks U+200E, U+200F and U+061C, which often come with pasted Arabic or Hebrew, are left out of any name that's typed, even a room's. So they're neither compared nor printed. A name with nothing but spaces and invisible characters is blank, and is refused with exit code 2. So is one with any other control character, including a direction override, embedding or isolate, though tabs and line breaks at its ends are trimmed like spaces.
+
 ### Two spellings of one name
 A ledger from an earlier build may have two spellings of one name side by side, such as `CR-7` and `CR–7`. They stay apart, and each is found by its own. To merge two of a language, add its speakers again with one, and drop the other.
 

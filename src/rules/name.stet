@@ -13,7 +13,7 @@ pub Name is Bytes, Equal
 // Returns none if the text is blank, or has a character that could garble a printed sheet.
 pub fn Name.of(typed: Str) -> Name? {
   var text = "", is_after_space = false
-  for char in unicode.trim(typed).chars {
+  for char in unicode.trim(without_direction_marks(typed)).chars {
     if char.is_unsafe_to_print() { return none }
     if not char.is_space() { text.push_char(char) } else if not is_after_space { text.push(' ') }
     is_after_space = char.is_space()
@@ -21,6 +21,11 @@ pub fn Name.of(typed: Str) -> Name? {
 
   if visible(text).is_blank() { return none }
   Name { key: unicode.name_key(text), text }
+}
+
+// Arabic and Hebrew are often pasted with these. Unlike an override, they can just be left out.
+fn without_direction_marks(text: Str) -> Text {
+  text.replace("\u{200e}", "").replace("\u{200f}", "").replace("\u{61c}", "")
 }
 
 // Returns true if these are two ways of typing one name. That's looser than having the same key,

@@ -78,11 +78,12 @@ test "an invisible character is no name by itself, and doesn't make another name
 
 const direction_marks = "\u{200e}\u{200f}\u{61c}"
 
-// The control characters, the line and paragraph separators, and those that set the direction of
-// a stretch of text.
+// The control characters, the line and paragraph separators, those that set the direction of a
+// stretch of text, and those that stand for an argument's bytes if it isn't UTF-8.
 fn garbles_a_sheet(char: Char) -> Bool {
   char is '\u{0}'..='\u{1f}' | '\u{7f}'..='\u{9f}' | '\u{2028}'..='\u{202e}'
-    | '\u{2066}'..='\u{2069}'
+      | '\u{2066}'..='\u{2069}'
+    or char is '\u{10fe80}'..='\u{10feff}'
 }
 
 test "of all characters, just those that could garble a sheet are refused" {
