@@ -68,6 +68,23 @@ test "an interpreter needs a name and a language" with scenarios {
   })
 }
 
+test "a language with a comma is refused, and nothing is saved" with scenarios {
+  languages = each("Spanish, French", "'Spanish, French'", "Spanish,French", "Spanish , French")
+  on_machine(() => {
+    message = complaint(2, "add Cy {languages}")
+    expect message.contains("comma") and message.contains("separate languages with spaces")
+    expect complaint(3, "interpreters").starts_with("there's no ledger")
+  })
+}
+
+test "a person, a proceeding and a room may have commas" with scenarios {
+  on_machine(() => {
+    _ = output_of("add 'Ruiz, Ben' Mam")
+    expect output_of("book 2027-01-11 'Doe, Jo' --from 09:00 --to 10:00 --language Mam --room 4,B")
+      == "Booked Doe, Jo (Mam, room 4,B) on 2027-01-11, 09:00-10:00\n  09:00-10:00  Ruiz, Ben\n"
+  })
+}
+
 test "someone whose name is invisible isn't added" with scenarios {
   on_machine(() => {
     expect complaint(2, "add '\u{200b}' Spanish").contains("can't be blank")
@@ -848,6 +865,15 @@ test "of a kept ledger's pairs, only the spelling that's typed is removed" with 
     _ = output_of("add Ben Mam")
     _ = output_of("cancel 2027-01-12 CR–1")
     expect output_of("drop Ben Me’phaa") == "Ben: Mam\n"
+  })
+}
+
+test "a language that was saved with a comma can be booked and dropped, but not added"
+    with scenarios {
+  with_kept_spellings(() => {
+    expect complaint(2, "add Ben Spanish,").contains("comma")
+    expect output_of(booking("plea", "09:00", "10:00", "Spanish,")).ends_with("  Cy\n")
+    expect output_of("drop Dee 'Spanish, French'") == "Dee: Korean\n"
   })
 }
 
