@@ -77,6 +77,35 @@ test "a language with a comma is refused, and nothing is saved" with scenarios {
   })
 }
 
+// What a list of languages might be typed with. A gap ends one argument and begins the next.
+table Keystroke | text: Str  | is_comma: Bool {
+  mam           | "Mam"      | false
+  thai          | "Thai"     | false
+  space         | " "        | false
+  gap           | "Ga' 'Wu"  | false
+  comma         | ","        | true
+  wide_comma    | "\u{ff0c}" | true
+  small_comma   | "\u{fe50}" | true
+  arabic_comma  | "\u{60c}"  | true
+  list_comma    | "\u{3001}" | true
+}
+
+test "whoever is listed with a language can be booked for it" (keys: List<Keystroke>)
+    with scenarios {
+  on_machine(() => {
+    added = run_command("add Cy 'Lao{keys.map(key => "{key.text}").join("")}Lao'")
+    expect added.exit_code == if keys.any(key => key.is_comma) { 2 } else { 0 }
+    if added.exit_code == 2 {
+      expect complaint(3, "interpreters").starts_with("there's no ledger")
+      return
+    }
+
+    for language in output_of("interpreters").trim_prefix("Cy: ").split(',') {
+      _ = output_of(booking("plea", "09:00", "10:00", "'{language}'") + " --dry-run")
+    }
+  })
+}
+
 test "a person, a proceeding and a room may have commas" with scenarios {
   on_machine(() => {
     _ = output_of("add 'Ruiz, Ben' Mam")
