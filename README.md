@@ -27,6 +27,7 @@ There, `day` prints:
         turn 10:30-11:00
 
 - A proceeding is known by its date and its name, so two on one date need different names. "Names" below says which spellings match.
+- Separate languages with spaces, and put quotes around one of several words. `add` refuses a language that has a comma, with exit code 2, and saves nothing. That includes Arabic (،), ideographic (、) and full-width commas. Other names may have commas, and a language that's already saved with one can still be booked and dropped.
 - Times are HH:MM, from 00:00 to 24:00.
 - The ledger chooses the interpreters. To choose them yourself, give `book` an `--interpreter NAME` for each, or give `extend` a `--partner NAME`.
 - With `--dry-run`, `book` and `extend` say who would be assigned, and save nothing.

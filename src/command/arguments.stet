@@ -17,7 +17,7 @@ pub data Arguments {
 pub Arguments is cli.Cli { data as "--data FOLDER", command as "COMMAND" }
 
 pub type Command =
-  | add(name: TypedName, languages: Languages)  // add an interpreter, or give one more languages
+  | add(name: TypedName, languages: NewLanguages)  // add an interpreter, or give one more languages
   | drop(name: TypedName, languages: Languages)  // take languages away from an interpreter
   | interpreters(ShowRoster)  // list the interpreters and their languages
   | book(date: Date, proceeding: TypedName, Book)  // book a proceeding, and print its turns
@@ -114,6 +114,12 @@ pub data ShowDay {
 pub ShowDay is cli.Cli { interpreter as "--interpreter NAME" }
 
 pub type Languages = List<TypedName> where it.size > 0
+
+// The roster is printed with commas between languages. An earlier ledger may have one with a comma,
+// so the other commands accept those.
+pub type NewLanguages = Languages
+  where it.all(language => not language.name.has_comma()),
+    "can't have a comma, so separate languages with spaces"
 
 pub data TypedName { name: Name }
 

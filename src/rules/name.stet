@@ -34,6 +34,11 @@ pub fn Name.looks_like(self, other: Name) -> Bool { @plain_spelling() == other.p
 
 pub fn Name.could_mean(self, other: Name) -> Bool { other.key == @key or other.looks_like(self) }
 
+// The Arabic and ideographic commas count too, and so does any width of each.
+pub fn Name.has_comma(self) -> Bool {
+  @plain_spelling().chars.any(char => char is ',' | '\u{60c}' | '\u{3001}')
+}
+
 pub fn Name.is_among(self, names: [Name]) -> Bool { names.any(each => each.key == @key) }
 
 // Returns the known name that this one means, or this one if it's new. An exact match comes first,
