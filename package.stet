@@ -14,8 +14,13 @@ limits src/main.stet
   may edit $--data, data
   only src/engine/ may use files
 
-// This test writes a long log itself, and runs the built program on it.
+// These tests write long logs themselves, and run the built program on them.
 limits test/large.stet
   may edit data
   may run $PROGRAM *
-  only test/large, src/engine/ may use files
+  only test/logs, src/engine/ may use files
+
+limits test/absences.stet
+  may edit data
+  may run $PROGRAM *
+  only test/absences, test/logs, src/engine/ may use files

@@ -1,28 +1,24 @@
-// Runs each command on ten years of a large court's bookings and absences. Making them one run at a
-// time would take hours, so this writes the log's records directly.
-import bytes
+// Runs each command on ten years of a large court's bookings and absences.
 import error
 import exec
 import time { Date }
 import rules/absence { Period }
 import rules/day { Proceeding }
-import rules/name { Name }
 import rules/rotation { InterpreterId, Rotation }
 import rules/schedule { Change }
 import rules/span { Span }
-import server/wal
+import ./logs { named, write_log }
 
 const interpreters = 300
 const proceedings_a_day = 100
 const days = 2500
 const absences_a_day = 12
 
-fn named(text: Str) -> Name { Name.of(text) else panic("the name is valid") }
-
-fn each_change(handle: fn(Change)) {
+fn ten_years() -> List<Change> {
+  var changes = List<Change>()
   spanish = named("Spanish")
   for at in 0..interpreters {
-    handle(:add_interpreter(named("Interpreter-{at}"), [spanish]))
+    changes.push(:add_interpreter(named("Interpreter-{at}"), [spanish]))
   }
 
   for day in 0..days {
@@ -34,30 +30,29 @@ fn each_change(handle: fn(Change)) {
     }
 
     for at in 0..absences_a_day {
-      handle(:away(InterpreterId((day * absences_a_day + at) % interpreters), evening, []))
+      changes.push(:away(InterpreterId((day * absences_a_day + at) % interpreters), evening, []))
     }
 
     for at in 0..proceedings_a_day {
       team = [InterpreterId(2 * at), InterpreterId(2 * at + 1)]
       rotation = Rotation.of(Span { start: 540, end: 720 }, team) else panic("the team fits")
       name = named("CR-{day}-{at}")
-      handle(:book(date, Proceeding { name, room: named("{at}"), language: spanish, rotation }))
+      changes.push(:book(date, Proceeding {
+        name,
+        room: named("{at}"),
+        language: spanish,
+        rotation,
+      }))
     }
   }
 
   // These come last, where replay has the most proceedings to check them against.
   for at in 0..interpreters {
-    handle(:add_interpreter(named("Interpreter-{at}"), [named("Spansih")]))
-    handle(:drop_languages(InterpreterId(at), [named("Spansih")]))
+    changes.push(:add_interpreter(named("Interpreter-{at}"), [named("Spansih")]))
+    changes.push(:drop_languages(InterpreterId(at), [named("Spansih")]))
   }
-}
 
-// A checkpoint holds ordinary records, and is synced only once.
-fn write_log() {
-  var log = wal.open_blocking("data", "assignments", _ => true)
-  log.set_checkpoint_size(1)
-  log.append(bytes.encode(Change.add_interpreter(named("Interpreter-0"), [named("Spanish")])))
-  log.checkpoint_if_due(put => each_change(change => put(bytes.encode(change))))
+  changes
 }
 
 fn expect_output(command: Command, expected: Str) {
@@ -68,7 +63,7 @@ fn expect_output(command: Command, expected: Str) {
 }
 
 fn main() {
-  write_log()
+  write_log(ten_years())
   program = Env.get("PROGRAM") else fail error.other("PROGRAM isn't set")
   expect_output("{program} add Zoe Spanish", "Zoe: Spanish")
   expect_output("{program} interpreters", "Interpreter-299: Spanish")

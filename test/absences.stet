@@ -1,0 +1,102 @@
+// Times the built program on ledgers with 30,000 `away`s and `back`s. Each is compared with a
+// ledger that has none, so that the speed of the machine doesn't matter.
+import error
+import exec
+import io
+import time { Date }
+import rules/absence { Period, last_date }
+import rules/day { Proceeding }
+import rules/rotation { InterpreterId, Rotation }
+import rules/schedule { Change }
+import rules/span { Span }
+import ./logs { named, write_log }
+
+const marks = 30_000
+const days = 2500
+const proceedings_a_day = 100
+
+// A ledger may take this many times as long as the one without absences.
+const allowance = 6
+
+// Dates are counted in days from this Monday.
+const first_date = Date { year: 2027, month: 1, day: 11 }
+const for_good = last_date.day_number() - first_date.day_number()
+const all_day = Span { start: 0, end: 1440 }
+
+fn date_at(day: Int) -> Date { first_date.plus_days(day) else panic("the date is in range") }
+
+fn period(first: Int, last: Int, hours: Span = all_day) -> Period {
+  Period { first: date_at(first).day_number(), last: date_at(last).day_number(), hours }
+}
+
+fn roster(people: Int) -> List<Change> {
+  List.filled_by(people, at => Change.add_interpreter(named("P{at}"), [named("Spanish")]))
+}
+
+// Each of a date's proceedings has its own minute from 09:00 on, so one person can work them all.
+fn booking(day: Int, at: Int, person: Int) -> Change {
+  span = Span { start: 540 + at, end: 541 + at }
+  rotation = Rotation.of(span, [InterpreterId(person)]) else panic("the team fits")
+  (name, room, language) = (named("CR-{at}"), named("1"), named("Spanish"))
+  :book(date_at(day), Proceeding { name, room, language, rotation })
+}
+
+fn without_absences(people: Int) -> List<Change> {
+  roster(people) + List.filled_by(days * proceedings_a_day, at => {
+    booking(at / proceedings_a_day, at % proceedings_a_day, at % people)
+  })
+}
+
+// Each week they're back from Monday to Friday, are booked, and are away for good from Thursday.
+fn freelancers(people: Int) -> List<Change> {
+  var changes = roster(people)
+  for round in 0..marks / 2 {
+    (monday, person) = (round / people * 7, round % people)
+    changes.push(:back(InterpreterId(person), period(monday, monday + 4)))
+    changes.push(booking(monday, person, person))
+    changes.push(:away(InterpreterId(person), period(monday + 3, for_good), []))
+  }
+
+  changes
+}
+
+// Returns the time that `day` takes. Other scripts run alongside, so it's the best of three, unless
+// one is quick enough.
+fn time_for(changes: [Change], limit: Duration, enough: Duration) -> Duration {
+  program = Env.get("PROGRAM") else fail error.other("PROGRAM isn't set")
+  io.remove_tree("data")
+  write_log(changes)
+
+  var best = limit
+  for _ in 0..3 {
+    started = Clock.monotonic()
+    sheets = exec.output("{program} day 2027-01-11", timeout: limit) catch e {
+      if Clock.monotonic() - started < limit { fail e }
+      continue
+    }
+
+    if not sheets.contains("09:00-09:01  CR-0") { fail error.other("the sheets lack CR-0") }
+    best = min(best, Clock.monotonic() - started)
+    if best < enough { break }
+  }
+
+  best
+}
+
+fn is_quick(title: Str, changes: [Change], limit: Duration) -> Bool {
+  took = time_for(changes, limit, enough: limit)
+  Console.print(if took < limit { "{took} for {title}" } else { "TOO SLOW: {title}" })
+  took < limit
+}
+
+fn main() -> u8 {
+  limit = time_for(without_absences(300), 1m, enough: 0s) * allowance
+  Console.print("{limit} is the limit")
+
+  var is_ok = true
+  for people in [1, 20, 100] {
+    if not is_quick("{people} freelancers", freelancers(people), limit) { is_ok = false }
+  }
+
+  if is_ok { 0 } else { 1 }
+}
