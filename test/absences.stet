@@ -3,6 +3,7 @@
 import error
 import exec
 import io
+import random
 import time { Date }
 import rules/absence { Period, last_date }
 import rules/day { Proceeding }
@@ -41,10 +42,14 @@ fn booking(day: Int, at: Int, person: Int) -> Change {
   :book(date_at(day), Proceeding { name, room, language, rotation })
 }
 
-fn without_absences(people: Int) -> List<Change> {
-  roster(people) + List.filled_by(days * proceedings_a_day, at => {
-    booking(at / proceedings_a_day, at % proceedings_a_day, at % people)
-  })
+fn bookings_on(day: Int, people: Int) -> List<Change> {
+  List.filled_by(proceedings_a_day, at => booking(day, at, (day * proceedings_a_day + at) % people))
+}
+
+fn without_absences() -> List<Change> {
+  var changes = roster(300)
+  for day in 0..days { changes.append(bookings_on(day, 300)) }
+  changes
 }
 
 // Each week they're back from Monday to Friday, are booked, and are away for good from Thursday.
@@ -55,6 +60,63 @@ fn freelancers(people: Int) -> List<Change> {
     changes.push(:back(InterpreterId(person), period(monday, monday + 4)))
     changes.push(booking(monday, person, person))
     changes.push(:away(InterpreterId(person), period(monday + 3, for_good), []))
+  }
+
+  changes
+}
+
+type Dates = single | ever_earlier | never_ending | ranges | centuries
+
+fn Dates.draw(self, edit rng: random.Rng, count: Int) -> (Int, Int) {
+  (one, other) = (rng.below(days), rng.below(days))
+  match self {
+    :single => (one, one)
+    :ever_earlier => (2 * (marks - count), 2 * (marks - count))
+    :never_ending => (one, for_good)
+    :ranges => (min(one, other), max(one, other))
+    :centuries => (rng.below(for_good / 2), rng.between(for_good / 2, for_good))
+  }
+}
+
+type Hours = evening | any_length | one_minute
+
+// The court sits in the morning, so nobody has to be replaced for these.
+fn Hours.draw(self, edit rng: random.Rng) -> Span {
+  start = rng.between(720, 1439)
+  match self {
+    :evening => Span { start: 18 * 60, end: 1440 }
+    :any_length => Span { start, end: rng.between(start + 1, 1440) }
+    :one_minute => Span { start, end: start + 1 }
+  }
+}
+
+// Ten years of bookings, among `away`s and `back`s whose dates and hours are of these kinds.
+fn mix(people: Int, dates: [Dates], hours: [Hours]) -> List<Change> {
+  var changes = roster(people), rng = random.new(people)
+  for count in 0..marks {
+    (first, last) = dates[rng.below(dates.size)].draw(edit rng, count)
+    marked = period(first, last, hours[rng.below(hours.size)].draw(edit rng))
+    id = InterpreterId(rng.below(people))
+    changes.push(if rng.chance(0.5) { :away(id, marked, []) } else { :back(id, marked) })
+    if count % (marks / days) == 0 { changes.append(bookings_on(count / (marks / days), people)) }
+  }
+
+  changes
+}
+
+// All of someone's work is canceled, and then they leave and come back again and again.
+fn after_cancellations() -> List<Change> {
+  var changes = without_absences()
+  (id, name) = (InterpreterId(300), named("CR-{proceedings_a_day}"))
+  changes.push(:add_interpreter(named("Leaver"), [named("Spanish")]))
+  for day in 0..days {
+    changes.push(booking(day, proceedings_a_day, Int(id)))
+    changes.push(:cancel(date_at(day), name))
+  }
+
+  for _ in 0..marks / 2 {
+    changes.push(:away(id, period(0, for_good), []))
+    changes.push(:back(id, period(0, for_good)))
   }
 
   changes
@@ -90,13 +152,21 @@ fn is_quick(title: Str, changes: [Change], limit: Duration) -> Bool {
 }
 
 fn main() -> u8 {
-  limit = time_for(without_absences(300), 1m, enough: 0s) * allowance
+  limit = time_for(without_absences(), 1m, enough: 0s) * allowance
   Console.print("{limit} is the limit")
 
-  var is_ok = true
-  for people in [1, 20, 100] {
-    if not is_quick("{people} freelancers", freelancers(people), limit) { is_ok = false }
+  var verdicts =
+    [1, 20, 100].map(people => is_quick("{people} freelancers", freelancers(people), limit))
+  verdicts.push(is_quick("absences after cancellations", after_cancellations(), limit))
+  for people in [1, 12, 300] {
+    verdicts.push(is_quick("{people} with every kind", mix(people, Dates.all, Hours.all), limit))
   }
 
-  if is_ok { 0 } else { 1 }
+  // One person has all of the work and all of the absences, which is the hardest case.
+  for at, dates in Dates.all {
+    hours = Hours.all[at % Hours.all.size]
+    verdicts.push(is_quick("1 with {dates}, {hours}", mix(1, [dates], [hours]), limit))
+  }
+
+  if verdicts.has(false) { 1 } else { 0 }
 }
