@@ -1,8 +1,10 @@
 // The times that interpreters are away.
 pub module
 
+import bitset { BitSet }
 import bytes { Bytes }
 import time { Date, DayNumber }
+import ./calendar { Calendar }
 import ./rotation { InterpreterId }
 import ./span { Span }
 
@@ -24,47 +26,20 @@ pub fn Period.overlaps(self, date: Date, span: Span) -> Bool {
   @has_date(date) and @hours.overlaps(span)
 }
 
-// Returns what's left on the dates before and after the other period, and around its hours.
-fn Period.without(self, other: Period) -> List<Period> {
-  claim every day: Int, minute: Int {
-    (any piece in result { piece.covers(day, minute) })
-      == (@covers(day, minute) and not other.covers(day, minute))
-  }
+const whole_day = Span { start: 0, end: 24 * 60 }
 
-  (first, last) = (max(@first, other.first), min(@last, other.last))
-  if first > last or not @hours.overlaps(other.hours) { return [self] }
-
-  var pieces = List<Period>()
-  if @first < first { pieces.push(Period { ..self, last: first - 1 }) }
-  if last < @last { pieces.push(Period { ..self, first: last + 1 }) }
-  if @hours.start < other.hours.start {
-    pieces.push(Period { first, last, hours: Span { ..@hours, end: other.hours.start } })
-  }
-
-  if other.hours.end < @hours.end {
-    pieces.push(Period { first, last, hours: Span { ..@hours, start: other.hours.end } })
-  }
-
-  pieces
-}
-
-const no_periods: List<Period> = []
-
-// One person's periods may overlap.
-pub type Absences { periods: Map<InterpreterId, List<Period>> }
+pub type Absences { calendars: Map<InterpreterId, Calendar> }
 
 pub fn Absences.new() -> Absences {
   claim every id: InterpreterId, date: Date, minute: Int { not result.is_away(id, date, minute) }
 
-  Absences { periods: Map() }
-}
-
-fn Absences.periods_of(self, id: InterpreterId) -> read List<Period> {
-  @periods.get(id) else no_periods
+  Absences { calendars: Map() }
 }
 
 pub spec fn Absences.is_away(self, id: InterpreterId, date: Date, minute: Int) -> Bool {
-  any period in @periods_of(id) { period.covers(date.day_number(), minute) }
+  whole_day.covers(minute)
+    and @calendars.get(id) is some(calendar)
+    and calendar.is_away(date.day_number(), minute)
 }
 
 pub spec fn Absences.leaves_free(self, id: InterpreterId, date: Date, span: Span) -> Bool {
@@ -74,7 +49,8 @@ pub spec fn Absences.leaves_free(self, id: InterpreterId, date: Date, span: Span
 pub fn Absences.overlaps(self, id: InterpreterId, date: Date, span: Span) -> Bool {
   claim result == not @leaves_free(id, date, span)
 
-  @periods_of(id).any(period => period.overlaps(date, span))
+  calendar = @calendars.get(id) else return false
+  calendar.away_during(date.day_number(), span).first_from(0) is not none
 }
 
 // The interpreter is away, or isn't, for all of the period. Every other minute is as it was.
@@ -95,13 +71,20 @@ pub spec fn Absences.is_after_marking(
 pub fn Absences.add(edit self, id: InterpreterId, period: Period) {
   claim @is_after_marking(old self, id, period, is_away: true)
 
-  @periods.get_or_insert(id, []).push(period)
+  @mark(id, period, is_away: true)
 }
 
 pub fn Absences.clear(edit self, id: InterpreterId, period: Period) {
   claim @is_after_marking(old self, id, period, is_away: false)
 
-  @periods[id] = @periods_of(id).flat_map(each => each.without(period))
+  @mark(id, period, is_away: false)
+}
+
+fn Absences.mark(edit self, id: InterpreterId, period: Period, is_away: Bool) {
+  claim @is_after_marking(old self, id, period, is_away)
+
+  edit calendar = @calendars.get_or_insert(id, Calendar.new())
+  calendar = calendar.marked(period.first, period.last + 1, period.hours, is_away)
 }
 
 // Returns the time away on a date, in order. Stretches that overlap or touch are joined.
@@ -112,34 +95,34 @@ pub fn Absences.stretches(self, id: InterpreterId, date: Date) -> List<Span> {
 
   claim every at in 1..result.size { result[at - 1].end < result[at].start }
 
-  joined(@periods_of(id).filter(period => period.has_date(date)).map(period => period.hours))
+  calendar = @calendars.get(id) else return []
+  stretches_of(calendar.away_during(date.day_number(), whole_day))
 }
 
-fn joined(spans: [Span]) -> List<Span> {
+fn stretches_of(minutes: BitSet) -> List<Span> {
+  proved require every minute: Int {
+    if minutes.has(minute) { whole_day.covers(minute) }
+  }
+
   claim every minute: Int {
-    (any stretch in result { stretch.covers(minute) }) == any span in spans { span.covers(minute) }
+    (any stretch in result { stretch.covers(minute) }) == minutes.has(minute)
   }
 
   claim every at in 1..result.size { result[at - 1].end < result[at].start }
 
-  var stretches = List<Span>()
-  sorted = spans.sorted_by(each => each.start)
-  for at, span in sorted {
-    invariant every next in 1..stretches.size { stretches[next - 1].end < stretches[next].start }
-    invariant every stretch in stretches {
-      every later in sorted[at..] { stretch.start <= later.start }
-    }
-
+  var gaps = whole_day.minute_set(), stretches = List<Span>(), done = 0
+  gaps.remove_all(minutes)
+  while minutes.first_from(done) is some(start) {
     invariant every minute: Int {
       (any stretch in stretches { stretch.covers(minute) })
-        == any done in sorted[..at] { done.covers(minute) }
+        == (minute < done and minutes.has(minute))
     }
 
-    if stretches.last() is some(latest) and span.start <= latest.end {
-      stretches[stretches.size - 1] = Span { ..latest, end: max(latest.end, span.end) }
-    } else {
-      stretches.push(span)
-    }
+    invariant every at in 1..stretches.size { stretches[at - 1].end < stretches[at].start }
+    invariant if stretches.last() is some(latest) { latest.end == done and not minutes.has(done) }
+
+    done = gaps.first_from(start) else whole_day.end
+    stretches.push(Span { start, end: done })
   }
 
   stretches

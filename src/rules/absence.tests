@@ -1,3 +1,4 @@
+import random
 import ./examples { ana, ben, hours, monday, period_of, tuesday }
 
 test "stretches that overlap or touch are joined" {
@@ -48,6 +49,30 @@ test "each hour is as it was last marked" (marks: List<Mark>) {
       span = hours(hour, hour + 1)
       expect absences.overlaps(ana, date_at(day), span) == is_away
       expect stretches.any(stretch => stretch.overlaps(span)) == is_away
+    }
+  }
+}
+
+// These go deeper into a calendar than six dates can.
+test "after hundreds of marks, each minute is as it was last marked" {
+  var rng = random.new(each(0..4)), absences = Absences.new(), marks = List<(Period, Bool)>()
+  for _ in 0..300 {
+    (first, start) = (date_at(rng.below(100)), rng.below(1440))
+    last = if rng.chance(0.1) { last_date } else { first.plus_days(rng.below(20)) else last_date }
+    period = period_of(first, last, Span { start, end: rng.between(start + 1, 1440) })
+    is_away = rng.chance(0.5)
+    if is_away { absences.add(ana, period) } else { absences.clear(ana, period) }
+    marks.push((period, is_away))
+  }
+
+  for day in -1..125 {
+    date = date_at(day)
+    stretches = absences.stretches(ana, date)
+    for start in 0..1440 {
+      minute = Span { start, end: start + 1 }
+      is_away = marks.last_where(mark => mark.0.overlaps(date, minute)) is some((_, true))
+      expect absences.overlaps(ana, date, minute) == is_away
+      expect stretches.any(stretch => stretch.overlaps(minute)) == is_away
     }
   }
 }

@@ -1,6 +1,7 @@
 // Stretches of time within one day.
 pub module
 
+import bitset { BitSet }
 import bytes { Bytes }
 
 // Minutes since midnight. The last value is 24:00, the end of the day.
@@ -14,6 +15,14 @@ pub Span is Bytes
 pub fn Span.minutes(self) -> Minute { @end - @start }
 
 pub spec fn Span.covers(self, minute: Int) -> Bool { @start <= minute < @end }
+
+pub fn Span.minute_set(self) -> BitSet {
+  claim every minute: Int { result.has(minute) == @covers(minute) }
+
+  var set = BitSet.new()
+  _ = set.add_range(@start, @end)
+  set
+}
 
 pub fn Span.overlaps(self, other: Span) -> Bool {
   claim result == any minute: Int { @covers(minute) and other.covers(minute) }
