@@ -4,6 +4,7 @@ pub module
 import bytes { Bytes }
 import time { Date }
 import ./absence { Absences, Period }
+import ./agenda { Agenda }
 import ./day { Day, Proceeding }
 import ./name { Name }
 import ./roster { Roster }
@@ -49,6 +50,7 @@ pub type Schedule {
   pub readonly roster: Roster,
   pub readonly absences: Absences,
   days: Map<Date, Day>,
+  agenda: Agenda,
 }
   // Everyone who is assigned speaks the proceeding's language.
   claim every _, day in @days {
@@ -68,8 +70,17 @@ pub type Schedule {
     }
   }
 
+  // The agenda misses nobody's work.
+  claim every date, day in @days {
+    every _, proceeding in day.proceedings {
+      every member in proceeding.rotation.team.members() {
+        @agenda.has(member, date, proceeding.rotation.span)
+      }
+    }
+  }
+
 pub fn Schedule.new() -> Schedule {
-  Schedule { roster: Roster.new(), absences: Absences.new(), days: Map() }
+  Schedule { roster: Roster.new(), absences: Absences.new(), days: Map(), agenda: Agenda.new() }
 }
 
 pub fn Schedule.day(self, date: Date) -> read Day { @days.get(date) else empty_day }
@@ -101,7 +112,7 @@ pub fn Schedule.work_during(self, id: InterpreterId, period: Period) -> List<(Da
   claim is_in_order(result)
 
   var work = List<(Date, Proceeding)>()
-  dates = @dates_in(period)
+  dates = @dates_in(id, period)
   for at, date in dates {
     invariant is_in_order(work)
     invariant every each in work { dates[..at].has(each.0) }
@@ -132,18 +143,19 @@ fn Schedule.work_on(
   @day(date).work_during(id, period.hours).map(proceeding => (date, proceeding))
 }
 
-// A period may be thousands of years long, so this has only those of its dates that were ever
-// booked.
-fn Schedule.dates_in(self, period: Period) -> List<Date> {
-  claim every date: Date {
-    result.has(date) == (@days.has(date) and period.has_date(date))
+// A period may be thousands of years long, so this has only those of its dates on which the
+// interpreter may have work.
+fn Schedule.dates_in(self, id: InterpreterId, period: Period) -> List<Date> {
+  claim every date in result { period.has_date(date) }
+  claim every date: Date, proceeding: Proceeding {
+    if @needs(id, period, date, proceeding) { result.has(date) }
   }
 
   claim every later in 0..result.size {
     every earlier in 0..later { result[earlier].is_before(result[later]) }
   }
 
-  dates = @days.keys().filter(date => period.has_date(date))
+  dates = @agenda.dates_during(id, period).keys()
   prove dates.all_distinct(date => date)
   sorted = dates.sorted_by(date => date.day_number())
   prove sorted.all_distinct(date => date)
@@ -475,8 +487,12 @@ pub fn Schedule.apply(edit self, change: Change) fails Refusal {
   if @refusal(change) is some(reason) { fail reason }
   match change {
     :add_interpreter(name, languages) => @roster.add(name, languages)
-    :book(date, proceeding) => @days.get_or_insert(date, Day.new()).put(proceeding)
+    :book(date, proceeding) => {
+      @agenda.add_team(date, proceeding.rotation)
+      @days.get_or_insert(date, Day.new()).put(proceeding)
+    }
     :extend(date, name, rotation) => {
+      @agenda.add_team(date, rotation)
       edit day = @days.get(date) else panic("an unknown proceeding is refused")
       existing = day.proceedings.get(name.key) else panic("an unknown proceeding is refused")
       day.put(Proceeding { ..existing, rotation })
@@ -533,6 +549,7 @@ fn Schedule.send_away(
   }
 
   @absences.add(leaver, period)
+  @agenda.clear(leaver, period)
 }
 
 // Once the hand-overs are made, the leaver has no proceeding in the period.
@@ -581,6 +598,7 @@ fn Schedule.hand_over(edit self, leaver: InterpreterId, hand_over: HandOver) {
   HandOver { date, name, substitute } = hand_over
   edit day = @days.get(date) else panic("an unknown proceeding is refused")
   existing = day.proceedings.get(name.key) else panic("an unknown proceeding is refused")
+  @agenda.add(substitute, date, existing.rotation.span)
   day.put(Proceeding { ..existing, rotation: existing.rotation.handed_over(leaver, substitute) })
 }
 
