@@ -49,6 +49,16 @@ fn Page.may_have(self, hours: Span) -> Bool {
   @minutes.first_from(hours.start) is some(minute) and minute < hours.end
 }
 
+fn Page.dates_during(self, period: Period) -> List<Date> {
+  claim every date in result { period.has_date(date) }
+  claim every date: Date, span: Span {
+    if @slots.has(slot_of(date, span)) and period.overlaps(date, span) { result.has(date) }
+  }
+
+  if not @may_have(period.hours) { return [] }
+  @slots.filter(slot => slot.is_during(period)).map(slot => Date.from_day_number(slot.day))
+}
+
 fn Page.clear(edit self, period: Period) {
   claim every slot in old @slots { slot.is_during(period) or @slots.has(slot) }
 
@@ -110,10 +120,17 @@ pub fn Agenda.dates_during(self, id: InterpreterId, period: Period) -> Set<Date>
   pages = @pages.get(id) else return dates
   (first, last) = (page_of(period.first), page_of(period.last))
   for number, page in pages {
-    if not (first <= number <= last and page.may_have(period.hours)) { continue }
-    for slot in page.slots {
-      if slot.is_during(period) { dates.add(Date.from_day_number(slot.day)) }
+    invariant every date: Date {
+      if dates.has(date) { period.has_date(date) }
     }
+
+    invariant every date: Date, span: Span {
+      if @has(id, date, span) and period.overlaps(date, span) {
+        dates.has(date) or _rest.has(page_of(date.day_number()))
+      }
+    }
+
+    if first <= number <= last { dates.extend(page.dates_during(period)) }
   }
 
   dates

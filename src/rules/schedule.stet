@@ -671,9 +671,17 @@ pub proof fn a_repeated_cancel_is_refused(
   later: Schedule,
   date: Date,
   typed: Name,
+  canceled: Name,
+  repeated: Name,
 ) {
-  require later.is_after(earlier, :cancel(date, earlier.day(date).name_to_cancel(typed)))
-  claim later.refusal(:cancel(date, later.day(date).name_to_cancel(typed))) is not none
+  require later.is_after(earlier, :cancel(date, canceled))
+  require canceled == earlier.day(date).name_to_cancel(typed)
+  require repeated == later.day(date).name_to_cancel(typed)
+  claim later.refusal(:cancel(date, repeated)) is not none
+
+  prove later.day(date).turnover.has_just_lost(typed)
+  prove repeated.key == typed.key
+  prove later.find(date, typed) is none
 }
 
 // One of the typed languages is enough to show that the whole of a repeated `drop` is refused.
