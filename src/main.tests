@@ -499,6 +499,25 @@ test "a language is the same with a saltillo, an apostrophe or a geresh" with sc
   })
 }
 
+test "pasted names, apostrophes and commas work together" with scenarios {
+  on_machine(() => {
+    expect output_of("add Saʿid Arabic") == "Saʿid: Arabic\n"
+    expect output_of("add \"Sa'id\" Meꞌphaa") == "Saʿid: Arabic, Meꞌphaa\n"
+    expect complaint(1, booking("CR-1", "09:00", "12:00", "Arabic"))
+      .contains("for Arabic, and 1 can")
+    expect output_of("add '\u{200f}Ruiz, Ben\u{200e}' \"Me'phaa\"") == "Ruiz, Ben: Meꞌphaa\n"
+
+    heading = "CR-2 (Meꞌphaa, room 2) on 2027-01-11, 09:00-11:15"
+    options = "--from 09:00 --to 11:15 --language Me\u{5f3}phaa --room 2\u{61c}"
+    expect output_of("book 2027-01-11 CR-2 {options}")
+      == "Booked {heading}\n{five_turns("Saʿid", "Ruiz, Ben")}"
+    expect complaint(2, "add Cy Spanish, French").contains("comma")
+    expect output_of("cancel 2027-01-11 CR–2")
+      == "Canceled {heading}, which frees Saʿid and Ruiz, Ben\n"
+    expect output_of("interpreters") == "Saʿid: Arabic, Meꞌphaa\nRuiz, Ben: Meꞌphaa\n"
+  })
+}
+
 test "a language is dropped, and can be added again" with scenarios {
   on_machine(() => {
     expect output_of("add Ana Spanish French Korean") == "Ana: Spanish, French, Korean\n"
