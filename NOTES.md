@@ -1,7 +1,7 @@
 # Notes
 
 ## Open questions about the spec
-- **What should `drop` do if the interpreter is booked in that language?** The ticket doesn't say, and taking the language away would break rule 2. So it's refused until each of those proceedings is handed over with `replace`, or canceled. The ledger never reads the clock, so proceedings that are over count too. That means that someone whose certificate has lapsed can't lose a language that they've worked in, unless the record of that work is changed. A `drop` that takes effect from a date would settle it, if rule 2 may go by the languages that they had on the proceeding's date.
+- **Should `drop` take a lookalike when someone else has the very spelling that was typed?** Say that Juan has only `K’iche’`, and Rosa has `K'iche'`. Lookalikes are to work for someone who never had both, but each of a ledger's two spellings is to be found by its own. So `drop Juan "K'iche'"` is refused, which loses nothing.
 
 ## Rules that must always hold
 1. No interpreter is in two proceedings at once. Both members of a team are taken for the whole proceeding, and not only for their own turns.
@@ -18,6 +18,7 @@
 12. Nobody loses a language unless a `drop` names both them and it.
 13. After a crash, a `drop` has taken away all of its languages or none.
 14. Repeating a `cancel` or a `drop` never removes a second thing.
+15. Every existing ledger opens with the same people, languages, time away and rotations.
 
 ## Other rules
 - Unless interpreters are asked for by name, the work goes to the free speakers with the fewest minutes booked on that date. A tie goes to whoever was added first. The first one chosen takes the first turn.
@@ -37,6 +38,5 @@
 - A name identifies a person, so two people who share one are taken for one.
 - Once nobody has a language, the next `add` of it sets its spelling afresh.
 - Where a ledger has two spellings of a name, a third finds the first of them, unless README.md says that it's refused. But `drop` prefers the interpreter's own.
-- A `drop` of a spelling that only someone else has is refused, even if the interpreter has a lookalike, since those are two languages.
 - A room is only a label, so two proceedings may share one. That's how a hearing in two languages is booked.
 - An option can't be given twice, except for `book`'s `--interpreter`.

@@ -39,6 +39,7 @@ There, `day` prints:
 - `drop` takes one or more languages from an interpreter, and prints their line. `add` can give one back, and it then comes last.
 - It's refused if they lack one of the languages, or would have none left. So to mend a typo in someone's only language, add the right one first.
 - It's also refused while they're assigned to a proceeding in one of those languages, even one that's over, since everyone assigned has to speak the language. The refusal names each of those. Hand them over with `replace` or cancel them, and try again.
+- So a lapsed certificate can't be recorded without changing the work that was done under it, and the ledger goes on choosing that person for the language. The way round it is to name another interpreter, with `--interpreter` when you book. `extend` has `--partner` for that, and `replace` has `--with`. Check the substitutes that `away` chooses, too.
 
 ### Names
 These make no difference to the name of an interpreter, a language or a proceeding, which is printed as it was first spelled:
@@ -89,7 +90,7 @@ Once a date or an interpreter has had two such spellings side by side, `cancel` 
 | 4 | It's done, but the output couldn't be written. |
 
 ## The files
-The ledger is in the folder `data`, or the one that `--data FOLDER` names. The first `add` creates it. It holds a log of every change, which each command replays. With 250,000 proceedings and 30,000 absences, a command takes about a second at most, and about 100 MB of memory. At that size, each saved `drop` adds up to 5 ms to every command. A ledger from before `away` opens with nobody away. But once `away`, `back` or `replace` has saved a change, those earlier builds report it as damaged. So do builds from before `drop`, once that has saved one.
+The ledger is in the folder `data`, or the one that `--data FOLDER` names. The first `add` creates it. It holds a log of every change, which each command replays. With 250,000 proceedings and any mix of 30,000 `away`s and `back`s, a command takes about a second at most, and about 100 MB of memory. The proceedings take most of that, and the heaviest mix that was measured came to 135 MB. At that size, each saved `drop` adds up to 5 ms to every command. A ledger from before `away` opens with nobody away. But once `away`, `back` or `replace` has saved a change, those earlier builds report it as damaged. So do builds from before `drop`, once that has saved one.
 
 After a crash, just run the next command. Repeating the one that was cut off never does its work twice. Commands that run at once take turns, and give up after waiting about a minute. Even `day` needs to write to the folder, since it makes sure that what it prints is on disk.
 
@@ -113,7 +114,7 @@ The *schedule* is all that the ledger knows: the roster, the proceedings and the
 - Nobody is removed from the roster, renamed or moved on it, so a saved rotation always means the same people.
 - Nobody gains a language that wasn't given to them, or loses one unless a `drop` names both them and it.
 - A `drop` takes away all the languages that it names, and leaves the rest in order. The schedule refuses it just when the interpreter lacks one of them, would have none left, or is assigned to a proceeding in one of them.
-- A `cancel` or a `drop` that's repeated straight away is refused, however its names were spelled.
+- If a `cancel`, or a `drop` for the same person, is repeated straight away, it's refused, however the proceeding or the languages were spelled.
 
 **Of choosing a team** for a booking or an extension:
 - The interpreters who were asked for are on it, in that order, and an extension keeps those that it had.
@@ -144,15 +145,16 @@ The *schedule* is all that the ledger knows: the roster, the proceedings and the
 - That the refusal says "away" when someone who is away was asked for.
 - Which reason a refused `drop` gives, and that a language that nobody has any more is spelled afresh.
 - That `cancel` and `drop` need the exact spelling just where there have been two, and go on needing it after other changes.
-- Which spellings match. Every Unicode character is tried in its other cases and forms.
-- Reading the command line.
+- Which spellings match, and which characters are refused or left out. Every Unicode character is tried, and so are its other cases and forms.
+- Reading the command line, including the refusal of a language with a comma.
+- The time that a command takes with 30,000 `away`s and `back`s, in twelve mixes. Memory was only measured by hand.
 - Reporting damage. A bit is flipped in each byte of a log's records in turn, and the ledger has to be refused or give the same sheets.
 
 ### Checked at run time
 Each record is checked against its checksum and the rules whenever it's replayed. One that can't be decoded, or that breaks a rule, stops the ledger from opening.
 
 ## The code
-- src/rules has the rotations, the roster, the absences and the schedule, and does no input or output.
+- src/rules has the rotations, the roster, the absences and the schedule, and does no input or output. Its calendar and agenda keep the replay of absences quick, and its turnover remembers what `cancel` and `drop` have removed.
 - src/engine has the log, its replay, and the `Booking` that must be committed or canceled before a day can be printed.
 - src/command has the command line and the text that it prints.
 
