@@ -4,20 +4,54 @@ import server/scenarios {
   run_command, set_disk_fault, write_file,
 }
 
-fn on_machine(scene: fn()) { scenarios.run(main, autostart: false, scene) }
+pub fn on_machine(scene: fn()) { scenarios.run(main, autostart: false, scene) }
 
 // Runs a command that has to succeed, and returns what it prints.
-fn output_of(command: Str) -> Text {
+pub fn output_of(command: Str) -> Text {
   result = run_command(command)
   expect result.exit_code == 0
   result.stdout
 }
 
 // Runs a command that has to fail with this code and print nothing, and returns its message.
-fn complaint(exit_code: Int, command: Str) -> Text {
+pub fn complaint(exit_code: Int, command: Str) -> Text {
   result = run_command(command)
   expect result.exit_code == exit_code and result.stdout == ""
   result.stderr.trim_prefix("dayledger: ").trim()
+}
+
+pub fn in_court(scene: fn()) {
+  on_machine(() => {
+    _ = output_of("add Ana Spanish")
+    _ = output_of("add Ben Spanish Korean")
+    _ = output_of("add Cho Korean")
+    scene()
+  })
+}
+
+// Ana has a plea from 09:00 to 10:00 on 2027-01-11.
+pub fn in_busy_court(scene: fn()) {
+  in_court(() => {
+    _ = output_of(booking("plea", "09:00", "10:00"))
+    scene()
+  })
+}
+
+// Returns a `book` command for 2027-01-11.
+pub fn booking(name: Str, from: Str, to: Str, language: Str = "Spanish") -> Text {
+  "book 2027-01-11 {name} --from {from} --to {to} --language {language} --room 4B"
+}
+
+// Returns the turns that are printed for 09:00-11:15.
+pub fn five_turns(first: Str, second: Str) -> Text {
+  """
+      09:00-09:30  {first}
+      09:30-10:00  {second}
+      10:00-10:30  {first}
+      10:30-11:00  {second}
+      11:00-11:15  {first}
+
+    """
 }
 
 test "interpreters are added, and can learn more languages" with scenarios {
@@ -138,19 +172,6 @@ test "a mistyped folder isn't taken for an empty ledger" with scenarios {
     expect output_of("--data court interpreters") == "Ana: Spanish\n"
     expect complaint(3, "--data cuort interpreters").starts_with("there's no ledger")
   })
-}
-
-fn in_court(scene: fn()) {
-  on_machine(() => {
-    _ = output_of("add Ana Spanish")
-    _ = output_of("add Ben Spanish Korean")
-    _ = output_of("add Cho Korean")
-    scene()
-  })
-}
-
-fn booking(name: Str, from: Str, to: Str, language: Str = "Spanish") -> Text {
-  "book 2027-01-11 {name} --from {from} --to {to} --language {language} --room 4B"
 }
 
 test "a long proceeding gets a team, and each interpreter gets a sheet" with scenarios {
@@ -457,17 +478,6 @@ test "someone who is back for part of an absence can stand in then" with scenari
   })
 }
 
-fn five_turns(first: Str, second: Str) -> Text {
-  """
-      09:00-09:30  {first}
-      09:30-10:00  {second}
-      10:00-10:30  {first}
-      10:30-11:00  {second}
-      11:00-11:15  {first}
-
-    """
-}
-
 test "a proceeding whose name was pasted is found when it's typed" with scenarios {
   pasted = each("CR-7\u{200b}", "CR\u{2013}7")
   in_court(() => {
@@ -604,13 +614,6 @@ table Example | command: Str {
 }
 
 const whole_state: List<Text> = ["interpreters", "day 2027-01-11"]
-
-fn in_busy_court(scene: fn()) {
-  in_court(() => {
-    _ = output_of(booking("plea", "09:00", "10:00"))
-    scene()
-  })
-}
 
 // The two bookings and the extension all need the same two interpreters.
 test "two commands at once act as if one ran after the other" with scenarios {
@@ -802,152 +805,4 @@ test "a drop and a rival command at once act as if one ran after the other" with
   rival = each("drop Ben Spanish", booking("plea", "09:00", "10:00", "Mam"))
   (first, second) = each((two_drops, rival), (rival, two_drops))
   with_languages_for_ben(() => check_concurrent(first, second, reads: whole_state))
-}
-
-// See test/kept/README.md.
-const kept_log_0: [u8] = embed "../test/kept/2027-01-07/assignments.0"
-const kept_log_1: [u8] = embed "../test/kept/2027-01-07/assignments.1"
-const kept_sheets: [u8] = embed "../test/kept/2027-01-07/sheets.txt"
-
-fn with_kept_ledger(scene: fn()) {
-  on_machine(() => {
-    write_file("data/assignments.0", kept_log_0)
-    write_file("data/assignments.1", kept_log_1)
-    scene()
-  })
-}
-
-fn expect_kept_sheets(transcript: [u8] = kept_sheets) {
-  printed_then = transcript.utf8() else panic("the transcript is text")
-  commands = printed_then.lines().filter_map(line => line.strip_prefix("$ "))
-  expect commands.map(command => "$ {command}\n{output_of(command)}").join("") == printed_then
-}
-
-test "a ledger from an earlier build gives the sheets that were printed then" with scenarios {
-  with_kept_ledger(() => expect_kept_sheets())
-}
-
-test "a ledger from an earlier build knows its names, and takes new changes" with scenarios {
-  with_kept_ledger(() => {
-    expect output_of("add 'JOSE\u{301} RUIZ' PORTUGUÊS") == "José Ruiz: Spanish, Português\n"
-    expect complaint(1, booking("'IN RE MÜLLER'", "18:00", "19:00"))
-      == "In re Müller is already booked on 2027-01-11, 13:00-15:00"
-    expect complaint(1, booking("plea", "11:59", "12:30") + " --interpreter 'jürgen weiss'")
-      == "Jürgen Weiß is booked for CR-1042, 09:00-12:00"
-
-    expect output_of(booking("plea", "12:00", "13:00")).ends_with("12:00-13:00  Ben Okafor\n")
-    _ = output_of("cancel 2027-01-11 plea")
-    power_loss()
-    expect_kept_sheets()
-  })
-}
-
-test "a ledger from before drops can have a language dropped" with scenarios {
-  with_kept_ledger(() => {
-    _ = output_of("add 'José Ruiz' Spansih")
-    expect output_of("drop 'JOSÉ RUIZ' spansih") == "José Ruiz: Spanish, Português\n"
-    expect complaint(1, "drop 'José Ruiz' Spanish").contains("has to be replaced first in")
-    power_loss()
-    expect_kept_sheets()
-  })
-}
-
-test "a ledger from before absences opens with nobody away" with scenarios {
-  with_kept_ledger(() => {
-    expect output_of("interpreters --on 2027-01-11") == output_of("interpreters")
-    expect output_of("away 'JOSÉ RUIZ' 2027-01-13").starts_with("José Ruiz is away")
-  })
-}
-
-const absences_log_0: [u8] = embed "../test/kept/2027-01-07-absences/assignments.0"
-const absences_log_1: [u8] = embed "../test/kept/2027-01-07-absences/assignments.1"
-const absences_sheets: [u8] = embed "../test/kept/2027-01-07-absences/sheets.txt"
-
-test "a kept ledger with absences and hand-overs gives the sheets that were printed then"
-    with scenarios {
-  on_machine(() => {
-    write_file("data/assignments.0", absences_log_0)
-    write_file("data/assignments.1", absences_log_1)
-    expect_kept_sheets(absences_sheets)
-  })
-}
-
-const drops_log_0: [u8] = embed "../test/kept/2027-01-07-drops/assignments.0"
-const drops_log_1: [u8] = embed "../test/kept/2027-01-07-drops/assignments.1"
-const drops_sheets: [u8] = embed "../test/kept/2027-01-07-drops/sheets.txt"
-
-test "a kept ledger with drops gives the roster and sheets that were printed then" with scenarios {
-  on_machine(() => {
-    write_file("data/assignments.0", drops_log_0)
-    write_file("data/assignments.1", drops_log_1)
-    expect_kept_sheets(drops_sheets)
-  })
-}
-
-const spellings_log_0: [u8] = embed "../test/kept/2027-01-07-spellings/assignments.0"
-const spellings_log_1: [u8] = embed "../test/kept/2027-01-07-spellings/assignments.1"
-const spellings_sheets: [u8] = embed "../test/kept/2027-01-07-spellings/sheets.txt"
-
-// It has pairs that differ only in their apostrophes, languages with commas, and a freelancer.
-fn with_kept_spellings(scene: fn()) {
-  on_machine(() => {
-    write_file("data/assignments.0", spellings_log_0)
-    write_file("data/assignments.1", spellings_log_1)
-    scene()
-  })
-}
-
-test "a kept ledger with lookalikes gives the roster and sheets that were printed then"
-    with scenarios {
-  with_kept_spellings(() => expect_kept_sheets(spellings_sheets))
-}
-
-test "of a kept ledger's pairs, only the spelling that's typed is removed" with scenarios {
-  with_kept_spellings(() => {
-    expect output_of("cancel 2027-01-11 SAʿD").ends_with("which frees Saʿid and Sa'id\n")
-    expect complaint(1, "cancel 2027-01-11 SAʿD") == "SAʿD isn't booked on 2027-01-11"
-    expect output_of("drop Eve Meꞌphaa") == "Eve: Me'phaa, Mam\n"
-    expect complaint(1, "drop Eve Meꞌphaa") == "Eve doesn't speak Meꞌphaa"
-
-    // Ben has only ever had one, though Ana's comes first on the roster.
-    _ = output_of("add Ben Mam")
-    _ = output_of("cancel 2027-01-12 CR–1")
-    expect output_of("drop Ben Me’phaa") == "Ben: Mam\n"
-  })
-}
-
-test "a language that was saved with a comma can be booked and dropped, but not added"
-    with scenarios {
-  with_kept_spellings(() => {
-    expect complaint(2, "add Ben Spanish,").contains("comma")
-    expect output_of(booking("plea", "09:00", "10:00", "Spanish,")).ends_with("  Cy\n")
-    expect output_of("drop Dee 'Spanish, French'") == "Dee: Korean\n"
-  })
-}
-
-test "a ledger whose log was lost isn't started afresh" with scenarios {
-  with_kept_ledger(() => {
-    if each(false, true) {
-      remove_file("data/assignments.0")
-    } else {
-      write_file("data/assignments.0", "")
-    }
-
-    expect complaint(3, each(Example.add, Example.day).command).starts_with("the ledger is damaged")
-  })
-}
-
-test "no damaged byte changes a rotation unnoticed" with scenarios {
-  last_written = kept_log_0.find_last_where(byte => byte != 0) else panic("the log has records")
-  var damaged = copy kept_log_0
-  damaged[each(0..=last_written)] ^= 1
-  with_kept_ledger(() => {
-    write_file("data/assignments.0", damaged)
-    result = run_command("interpreters")
-    if result.exit_code == 0 {
-      expect_kept_sheets()
-    } else {
-      expect result.exit_code == 3 and result.stderr.contains("the ledger is damaged")
-    }
-  })
 }
