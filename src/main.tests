@@ -54,6 +54,20 @@ pub fn five_turns(first: Str, second: Str) -> Text {
     """
 }
 
+// A read that fails is compared by all that it logs, which may include wal's notice of a repair. So
+// this makes it a success for a read to find that there's no ledger.
+pub fn main_allowing_no_ledger() -> u8 {
+  if Env.args().first() is some("add") { return main() }
+
+  _ = ledger.Ledger.open("data") catch problem {
+    if problem is not :no_ledger { return report(3, messages.storage_error(problem)) }
+    Console.print("no ledger")
+    return 0
+  }
+
+  main()
+}
+
 test "interpreters are added, and can learn more languages" with scenarios {
   on_machine(() => {
     expect output_of("add 'Ana Ruiz' Spanish") == "Ana Ruiz: Spanish\n"
@@ -601,208 +615,4 @@ test "a language whose name was pasted is dropped when it's typed" with scenario
     expect output_of("drop 'Juan\u{200b}' \"K'iche'\"") == "Juan: Spanish\n"
     expect output_of("add Juan \"K'iche'\"") == "Juan: Spanish, K'iche'\n"
   })
-}
-
-// Every command, as run on the day that `in_busy_court` sets up.
-table Example | command: Str {
-  add         | "add Eve Spanish"
-  book        | "book 2027-01-11 trial --from 13:00 --to 16:00 --language Spanish --room 1"
-  rival       | "book 2027-01-11 appeal --from 14:00 --to 17:00 --language Spanish --room 2"
-  extend      | "extend 2027-01-11 plea --to 13:30"
-  cancel      | "cancel 2027-01-11 plea"
-  day         | "day 2027-01-11"
-}
-
-const whole_state: List<Text> = ["interpreters", "day 2027-01-11"]
-
-// The two bookings and the extension all need the same two interpreters.
-test "two commands at once act as if one ran after the other" with scenarios {
-  first = each(Example.all)
-  second = each(Example.all)
-  in_busy_court(() => check_concurrent(first.command, second.command, reads: whole_state))
-}
-
-test "two runs can start a ledger at once" with scenarios {
-  on_machine(() => check_concurrent("add Ana Spanish", "add Ben Korean", reads: whole_state))
-}
-
-test "whatever fails, a change is there whole or not at all" with scenarios {
-  example = each(Example.all)
-  in_busy_court(() => check_all_or_nothing(example.command, reads: whole_state))
-}
-
-// A read that fails is compared by all that it logs, which may include wal's notice of a repair. So
-// this makes it a success for a read to find that there's no ledger.
-fn main_allowing_no_ledger() -> u8 {
-  if Env.args().first() is some("add") { return main() }
-
-  _ = ledger.Ledger.open("data") catch problem {
-    if problem is not :no_ledger { return report(3, messages.storage_error(problem)) }
-    Console.print("no ledger")
-    return 0
-  }
-
-  main()
-}
-
-test "whatever fails, a new ledger is there whole or not at all" with scenarios {
-  scenarios.run(main_allowing_no_ledger, autostart: false, () => {
-    check_all_or_nothing("add Ana Spanish", reads: whole_state)
-  })
-}
-
-test "a first record that's torn, and can't be taken back, is not there at all" with scenarios {
-  faults = "cut_short(file_write, 3), error(Disk.truncate_and_reopen, 6, failed(other))"
-  scenarios.run(main_allowing_no_ledger, autostart: false, () => {
-    check_all_or_nothing("add Ana Spanish", reads: whole_state, replay: faults)
-  })
-}
-
-test "a torn first record leaves no ledger, and can be added again" with scenarios {
-  on_machine(() => {
-    _ = output_of("add Ana Spanish")
-    log = read_file_bytes("data/assignments.0") else panic("the log was created")
-    name_at = log.find_bytes("Ana") else panic("the record has the name")
-    write_file("data/assignments.0", log[..name_at])
-
-    [notice, message] = complaint(3, "interpreters").lines() else panic("there are two lines")
-    expect notice.contains("being removed") and message.starts_with("dayledger: there's no ledger")
-
-    _ = output_of("add Ana Spanish")
-    power_loss()
-    expect output_of("interpreters") == "Ana: Spanish\n"
-  })
-}
-
-test "no rotation is printed if the disk fails" with scenarios {
-  in_busy_court(() => {
-    set_disk_fault(each(:full, :error, :error_after(1)))
-    _ = complaint(3, Example.book.command)
-  })
-}
-
-test "a failed command says so if its change may have been saved" with scenarios {
-  in_busy_court(() => {
-    before = output_of("day 2027-01-11")
-    result = simulate(() => run_command(Example.book.command))
-    if each(false, true) { power_loss() }
-
-    if result.exit_code == 3 and not result.stderr.contains("may or may not have been saved") {
-      expect output_of("day 2027-01-11") == before
-    }
-  })
-}
-
-// A run that's killed before its sync leaves a record that the next run can read, but that a power
-// cut could still take away.
-test "a sheet that was printed after a crash survives a power cut" with scenarios {
-  example = each(Example.book, Example.extend, Example.cancel)
-  in_busy_court(() => {
-    simulate(() => { _ = run_command(example.command) })
-    handed_out = output_of("day 2027-01-11")
-    power_loss()
-    expect output_of("day 2027-01-11") == handed_out
-  })
-}
-
-test "a rotation that was printed survives, whatever fails next" with scenarios {
-  in_busy_court(() => {
-    printed = simulate(() => {
-      booked = run_command(Example.book.command)
-      _ = run_command(Example.cancel.command)
-      booked.stdout
-    })
-
-    power_loss()
-    if not printed.is_empty() {
-      expect printed.contains("13:00-13:30  Ben\n  13:30-14:00  Ana\n")
-      expect output_of("day 2027-01-11 --interpreter Ben") == """
-        Ben, 2027-01-11
-          13:00-16:00  trial (Spanish, room 1), with Ana
-            turn 13:00-13:30
-            turn 14:00-14:30
-            turn 15:00-15:30
-
-        """
-    }
-  })
-}
-
-// These are run in the court that `with_work_for_ana` sets up. Each of the others changes what
-// Ana's absence would do.
-table Cover | command: Str {
-  ana_away  | "away Ana 2027-01-11 --for-good"
-  ben_away  | "away Ben 2027-01-11 --until 2027-01-12"
-  dee_back  | "back Dee 2027-01-11"
-  replace   | "replace 2027-01-11 plea Ana"
-  book      | "book 2027-01-12 appeal --from 09:00 --to 10:00 --language Spanish --room 2"
-}
-
-const both_days: List<Text> = [
-  "interpreters --on 2027-01-11",
-  "interpreters --on 2027-01-12",
-  "day 2027-01-11",
-  "day 2027-01-12",
-]
-
-fn with_work_for_ana(scene: fn()) {
-  in_busy_court(() => {
-    _ = output_of("add Dee Spanish")
-    _ = output_of("away Dee 2027-01-11")
-    _ = output_of("book 2027-01-12 trial --from 09:00 --to 11:01 --language Spanish --room 1")
-    scene()
-  })
-}
-
-test "an absence and another command at once act as if one ran after the other" with scenarios {
-  (absence, other) = (Cover.ana_away, each(Cover.all))
-  (first, second) = each((absence, other), (other, absence))
-  with_work_for_ana(() => check_concurrent(first.command, second.command, reads: both_days))
-}
-
-test "whatever fails, an absence and its hand-overs are there together or not at all"
-    with scenarios {
-  example = each(Cover.ana_away, Cover.dee_back, Cover.replace)
-  with_work_for_ana(() => check_all_or_nothing(example.command, reads: both_days))
-}
-
-test "the substitutes that were printed survive, whatever fails next" with scenarios {
-  with_work_for_ana(() => {
-    printed = simulate(() => {
-      left = run_command(Cover.ana_away.command)
-      _ = run_command(Cover.dee_back.command)
-      left.stdout
-    })
-
-    power_loss()
-    if not printed.is_empty() {
-      expect printed.contains("Ben replaces Ana in plea")
-      expect printed.contains("Dee replaces Ana in trial")
-      expect output_of("day 2027-01-11").starts_with("Ben, 2027-01-11\n  09:00-10:00  plea")
-      expect output_of("day 2027-01-12 --interpreter Dee")
-        .contains("trial (Spanish, room 1), with Ben\n    turn 09:00-09:30\n")
-      expect output_of("day 2027-01-12 --interpreter Ana")
-        == "Ana, 2027-01-12\n  nothing is booked\n  00:00-24:00  away\n"
-    }
-  })
-}
-
-const two_drops = "drop Ben Korean Mam"
-
-fn with_languages_for_ben(scene: fn()) {
-  in_court(() => {
-    _ = output_of("add Ben Mam")
-    scene()
-  })
-}
-
-test "whatever fails, a drop takes away all of its languages or none" with scenarios {
-  with_languages_for_ben(() => check_all_or_nothing(two_drops, reads: whole_state))
-}
-
-// Together they would leave Ben with no language, or with work in one that he has lost.
-test "a drop and a rival command at once act as if one ran after the other" with scenarios {
-  rival = each("drop Ben Spanish", booking("plea", "09:00", "10:00", "Mam"))
-  (first, second) = each((two_drops, rival), (rival, two_drops))
-  with_languages_for_ben(() => check_concurrent(first, second, reads: whole_state))
 }
