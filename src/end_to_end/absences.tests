@@ -174,3 +174,29 @@ test "someone who is back for part of an absence can stand in then" with scenari
       """
   })
 }
+
+test "a partner whom an extension brought in can't leave it, or drop its language" with scenarios {
+  on_machine(() => {
+    expect output_of("add Ana Spanish French") == "Ana: Spanish, French\n"
+    expect output_of("add Ben Spanish") == "Ben: Spanish\n"
+    expect output_of(booking("CR-1", "09:00", "11:00") + " --interpreter Ben")
+      == "Booked CR-1 (Spanish, room 4B) on 2027-01-11, 09:00-11:00\n  09:00-11:00  Ben\n"
+    expect output_of("extend 2027-01-11 CR-1 --to 11:01") == """
+      Extended CR-1 (Spanish, room 4B) on 2027-01-11, 09:00-11:01
+        09:00-09:30  Ben
+        09:30-10:00  Ana
+        10:00-10:30  Ben
+        10:30-11:00  Ana
+        11:00-11:01  Ben
+
+      """
+
+    // The last minute is Ben's turn, but Ana is needed for it too.
+    expect complaint(1, "away Ana 2027-01-11 --for-good --from 11:00").contains("CR-1")
+    expect output_of("away Ana 2027-01-11 --for-good --from 11:01")
+      == "Ana is away from 2027-01-11 for good, 11:01-24:00\n"
+    expect complaint(1, "drop Ana Spanish").contains("CR-1")
+    expect output_of("interpreters --on 2040-02-29")
+      == "Ana: Spanish, French (away 11:01-24:00)\nBen: Spanish\n"
+  })
+}
