@@ -1,9 +1,6 @@
 // Runs the real main on a simulated machine. The tests in end_to_end/ share these helpers, and
 // those here are about the options of any command.
-import server/scenarios {
-  CommandResult, check_all_or_nothing, check_concurrent, power_loss, read_file_bytes, remove_file,
-  run_command, set_disk_fault, write_file,
-}
+import server/scenarios { run_command }
 
 pub fn on_machine(scene: fn()) { scenarios.run(main, autostart: false, scene) }
 

@@ -1,6 +1,6 @@
 // `book`, `extend`, `cancel` and `day`.
 import server/scenarios
-import ../main { booking, complaint, five_turns, in_busy_court, in_court, on_machine, output_of }
+import ../main { booking, complaint, in_court, output_of }
 
 test "a long proceeding gets a team, and each interpreter gets a sheet" with scenarios {
   in_court(() => {

@@ -1,6 +1,6 @@
 // `add`, `drop` and `interpreters`.
 import server/scenarios
-import ../main { booking, complaint, five_turns, in_busy_court, in_court, on_machine, output_of }
+import ../main { booking, complaint, in_busy_court, in_court, on_machine, output_of }
 
 test "interpreters are added, and can learn more languages" with scenarios {
   on_machine(() => {
