@@ -14,12 +14,7 @@ pub fn Schedule.apply(edit self, change: Change) fails Refusal {
       @agenda.add_team(date, proceeding.rotation)
       @days.get_or_insert(date, Day.new()).put(proceeding)
     }
-    :extend(date, name, rotation) => {
-      @agenda.add_team(date, rotation)
-      edit day = @days.get(date) else panic("an unknown proceeding is refused")
-      existing = day.proceedings.get(name.key) else panic("an unknown proceeding is refused")
-      day.put(Proceeding { ..existing, rotation })
-    }
+    :extend(date, name, rotation) => @extend(date, name, rotation)
     :cancel(date, name) => if edit @days.get(date) is some(day) { day.remove(name) }
     :replace(leaver, hand_over) => @hand_over(leaver, hand_over)
     :away(leaver, period, hand_overs) => @send_away(leaver, period, hand_overs)
@@ -28,15 +23,34 @@ pub fn Schedule.apply(edit self, change: Change) fails Refusal {
   }
 }
 
+fn Schedule.extend(edit self, date: Date, name: Name, rotation: Rotation) {
+  proved require @refusal(:extend(date, name, rotation)) is none
+  claim @is_after(old self, :extend(date, name, rotation))
+
+  @agenda.add_team(date, rotation)
+  @set_rotation(date, name, rotation)
+}
+
 fn Schedule.hand_over(edit self, leaver: InterpreterId, hand_over: HandOver) {
   proved require @allows(leaver, hand_over)
   claim @is_after(old self, :replace(leaver, hand_over))
 
   HandOver { date, name, substitute } = hand_over
+  existing = @find(date, name) else panic("an unknown proceeding is refused")
+  rotation = existing.rotation.handed_over(leaver, substitute)
+  @agenda.add(substitute, date, rotation.span)
+  @set_rotation(date, name, rotation)
+}
+
+fn Schedule.set_rotation(edit self, date: Date, name: Name, rotation: Rotation) {
+  proved require @find(date, name) is some(was) and every member in rotation.team.members() {
+    @can_work(member, date, name, was.language, rotation.span)
+      and @agenda.has(member, date, rotation.span)
+  }
+
   edit day = @days.get(date) else panic("an unknown proceeding is refused")
   existing = day.proceedings.get(name.key) else panic("an unknown proceeding is refused")
-  @agenda.add(substitute, date, existing.rotation.span)
-  day.put(Proceeding { ..existing, rotation: existing.rotation.handed_over(leaver, substitute) })
+  day.put(Proceeding { ..existing, rotation })
 }
 
 fn Schedule.send_away(
