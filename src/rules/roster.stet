@@ -168,7 +168,7 @@ pub fn Interpreter.languages_without(self, dropped: [Name]) -> List<Name> {
   @languages.filter(spoken => not spoken.is_among(dropped))
 }
 
-// Everyone keeps their place. One of them loses these languages, and keeps the rest in order.
+// Everyone keeps their place, and only one of them loses any languages.
 pub spec fn Roster.is_after_dropping(
   self,
   earlier: Roster,
@@ -176,15 +176,19 @@ pub spec fn Roster.is_after_dropping(
   dropped: [Name],
 ) -> Bool {
   @interpreters.size == earlier.interpreters.size and every at, was in earlier.interpreters {
-    kept = was.languages.filter(spoken => every each in dropped { each.key != spoken.key })
-    @interpreters[at].name == was.name
-      and @interpreters[at].languages == if at == Int(id) { kept } else { was.languages }
-      and if at == Int(id) {
-        every lost in was.languages {
-          if lost.is_among(dropped) { @interpreters[at].turnover.just_removed().has(lost) }
-        }
-      }
+    now = @interpreters[at]
+    now.name == was.name
+      and if at == Int(id) { now.has_lost(was, dropped) } else { now.languages == was.languages }
   }
+}
+
+// They've lost these languages, and have the rest in order.
+spec fn Interpreter.has_lost(self, was: Interpreter, dropped: [Name]) -> Bool {
+  @languages == was.languages.filter(spoken => every each in dropped { each.key != spoken.key })
+    // What they lost is remembered, so that a repeat can't take a lookalike for it.
+    and every lost in was.languages {
+      if lost.is_among(dropped) { @turnover.just_removed().has(lost) }
+    }
 }
 
 pub fn Roster.drop(edit self, id: InterpreterId, languages: [Name]) {

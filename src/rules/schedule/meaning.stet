@@ -12,6 +12,7 @@ pub spec fn Schedule.is_after(self, earlier: Schedule, change: Change) -> Bool {
       and @find(date, name) == Proceeding { ..was, rotation }
     :cancel(date, name) => earlier.find(date, name) is some(was)
       and @find(date, name) is none
+      // The date remembers the name, so that a repeat can't take a lookalike for it.
       and @day(date).turnover.just_removed().has(was.name)
     :replace(leaver, hand_over) => @has_handed_over(earlier, leaver, hand_over)
     :away(leaver, period, hand_overs) => earlier.is_cleared_by(hand_overs, leaver, period)
@@ -30,6 +31,29 @@ pub spec fn Schedule.is_after(self, earlier: Schedule, change: Change) -> Bool {
     // No other proceeding is touched.
     and every date: Date, name: Name {
       change.is_about(date, name) or @find(date, name) == earlier.find(date, name)
+    }
+}
+
+// Each of the leaver's proceedings in the period is handed over once, and no other is. This is what
+// an absence promises, so it doesn't rest on `work_during` or on any order, as `allows_all` does.
+spec fn Schedule.is_cleared_by(
+  self,
+  hand_overs: [HandOver],
+  leaver: InterpreterId,
+  period: Period,
+) -> Bool {
+  (every each in hand_overs {
+    @allows(leaver, each)
+      and @find(each.date, each.name) is some(was)
+      and @needs(leaver, period, each.date, was)
+  })
+    and (every date: Date, was: Proceeding {
+      if @needs(leaver, period, date, was) {
+        any each in hand_overs { each.is_about(date, was.name) }
+      }
+    })
+    and every later, each in hand_overs {
+      every earlier in 0..later { not hand_overs[earlier].is_about(each.date, each.name) }
     }
 }
 

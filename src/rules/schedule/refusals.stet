@@ -105,29 +105,9 @@ fn Schedule.hand_over_refusal(self, leaver: InterpreterId, hand_over: HandOver) 
   @obstacle(substitute, date, existing.name, existing.language, span)
 }
 
-// Each of the leaver's proceedings in the period is handed over once, and no other is.
-spec fn Schedule.is_cleared_by(
-  self,
-  hand_overs: [HandOver],
-  leaver: InterpreterId,
-  period: Period,
-) -> Bool {
-  (every each in hand_overs {
-    @allows(leaver, each)
-      and @find(each.date, each.name) is some(was)
-      and @needs(leaver, period, each.date, was)
-  })
-    and (every date: Date, was: Proceeding {
-      if @needs(leaver, period, date, was) {
-        any each in hand_overs { each.is_about(date, was.name) }
-      }
-    })
-    and every later, each in hand_overs {
-      every earlier in 0..later { not hand_overs[earlier].is_about(each.date, each.name) }
-    }
-}
-
-// These hand over the listed proceedings, in that order.
+// These hand over the listed proceedings, in that order. It's exactly what an absence needs to be
+// accepted, so `plan_absence` can be proved to meet it. It asks more than `is_cleared_by`, which
+// says what an absence does, and which `absence_refusal` proves to follow from it.
 pub spec fn Schedule.allows_all(
   self,
   leaver: InterpreterId,
