@@ -3,9 +3,9 @@ pub module
 
 import bytes { Bytes }
 import ./name { Name }
+import ./name_history { NameHistory }
 import ./rotation { InterpreterId, Rotation }
 import ./span { Span }
-import ./turnover { Turnover }
 
 pub data Proceeding { name: Name, room: Name, language: Name, rotation: Rotation }
 
@@ -23,7 +23,10 @@ spec fn are_compatible(one: Rotation, other: Rotation) -> Bool {
 }
 
 // The proceedings are listed by the keys of their names.
-pub type Day { pub readonly proceedings: Map<Text, Proceeding>, pub readonly turnover: Turnover }
+pub type Day {
+  pub readonly proceedings: Map<Text, Proceeding>,
+  pub readonly name_history: NameHistory,
+}
   claim every key, proceeding in @proceedings { key == proceeding.name.key }
 
   // No interpreter is assigned to two proceedings that overlap.
@@ -31,7 +34,7 @@ pub type Day { pub readonly proceedings: Map<Text, Proceeding>, pub readonly tur
     every b, other in @proceedings { a == b or are_compatible(one.rotation, other.rotation) }
   }
 
-pub fn Day.new() -> Day { Day { proceedings: Map(), turnover: Turnover.new() } }
+pub fn Day.new() -> Day { Day { proceedings: Map(), name_history: NameHistory.new() } }
 
 pub fn Day.names(self) -> List<Name> { @proceedings.values().map(proceeding => proceeding.name) }
 
@@ -39,10 +42,12 @@ pub fn Day.names(self) -> List<Name> { @proceedings.values().map(proceeding => p
 // side by side, that's the typed one, or else a repeat would find the other.
 pub fn Day.name_to_cancel(self, typed: Name) -> Name {
   claim if @proceedings.get(result.key) is some(found) { typed.could_mean(found.name) }
-  claim if @proceedings.has(typed.key) or @turnover.has_just_lost(typed) { result.key == typed.key }
+  claim if @proceedings.has(typed.key) or @name_history.has_just_lost(typed) {
+    result.key == typed.key
+  }
 
   names = @names()
-  if @turnover.has_had_two(typed, names) { typed } else { typed.as_known(names) }
+  if @name_history.has_had_two(typed, names) { typed } else { typed.as_known(names) }
 }
 
 // Returns a proceeding, other than the one called `except`, that needs the interpreter in `span`.
@@ -98,12 +103,14 @@ pub fn Day.put(edit self, take proceeding: Proceeding) {
     @clash(member, proceeding.rotation.span, proceeding.name) is none
   }
 
-  if not @proceedings.has(proceeding.name.key) { @turnover.note_arrival(proceeding.name) }
+  if not @proceedings.has(proceeding.name.key) { @name_history.note_arrival(proceeding.name) }
   @proceedings.put(proceeding.name.key, proceeding)
 }
 
 pub fn Day.remove(edit self, name: Name) {
-  if @proceedings.swap_remove(name.key) is some(removed) { @turnover.note_removal([removed.name]) }
+  if @proceedings.swap_remove(name.key) is some(removed) {
+    @name_history.note_removal([removed.name])
+  }
 }
 
 // Returns the proceedings by their start, and then by name.

@@ -2,13 +2,13 @@
 pub module
 
 import ./name { Name }
+import ./name_history { NameHistory }
 import ./rotation { InterpreterId }
-import ./turnover { Turnover }
 
 pub type Interpreter {
   pub readonly name: Name,
   pub readonly languages: List<Name>,
-  pub readonly turnover: Turnover,
+  pub readonly language_history: NameHistory,
 }
 
 pub fn Interpreter.speaks(self, language: Name) -> Bool {
@@ -91,12 +91,12 @@ pub fn Roster.language_to_drop(self, id: InterpreterId, typed: Name) -> Name {
   claim typed.could_mean(result)
   claim if @speaks(id, result) { result == typed or @get(id).languages.has(result) }
   claim if @speaks(id, typed) { result.key == typed.key }
-  claim if @get(id).turnover.has_just_lost(typed) and @speaks(id, result) {
+  claim if @get(id).language_history.has_just_lost(typed) and @speaks(id, result) {
     result.key == typed.key
   }
 
-  Interpreter { languages, turnover, .. } = @get(id)
-  if turnover.has_had_two(typed, languages) { return typed }
+  Interpreter { languages, language_history, .. } = @get(id)
+  if language_history.has_had_two(typed, languages) { return typed }
 
   // Their own lookalike comes before anyone else's, but after anyone's exact spelling.
   others = @languages().filter(each => not each.is_among(languages))
@@ -151,14 +151,14 @@ pub fn Roster.add(edit self, name: Name, languages: [Name]) {
   at = @interpreters.find_where(interpreter => interpreter.name.key == name.key)
     else @interpreters.size
   if at == @interpreters.size {
-    @interpreters.push(Interpreter { name, languages: [], turnover: Turnover.new() })
+    @interpreters.push(Interpreter { name, languages: [], language_history: NameHistory.new() })
   }
 
   edit interpreter = @interpreters[at]
   for language in languages {
     if not interpreter.speaks(language) {
       interpreter.languages.push(language)
-      interpreter.turnover.note_arrival(language)
+      interpreter.language_history.note_arrival(language)
     }
   }
 }
@@ -187,7 +187,7 @@ spec fn Interpreter.has_lost(self, was: Interpreter, dropped: [Name]) -> Bool {
   @languages == was.languages.filter(spoken => every each in dropped { each.key != spoken.key })
     // What they lost is remembered, so that a repeat can't take a lookalike for it.
     and every lost in was.languages {
-      if lost.is_among(dropped) { @turnover.just_removed().has(lost) }
+      if lost.is_among(dropped) { @language_history.just_removed().has(lost) }
     }
 }
 
@@ -202,6 +202,8 @@ pub fn Roster.drop(edit self, id: InterpreterId, languages: [Name]) {
   }
 
   edit interpreter = @interpreters[Int(id)]
-  interpreter.turnover.note_removal(interpreter.languages.filter(each => each.is_among(languages)))
+  interpreter.language_history.note_removal(
+    interpreter.languages.filter(each => each.is_among(languages))
+  )
   interpreter.languages = interpreter.languages_without(languages)
 }

@@ -64,7 +64,7 @@ pub proof fn a_repeated_cancel_is_refused(
   require repeated == later.day(date).name_to_cancel(typed)
   claim later.refusal(:cancel(date, repeated)) is not none
 
-  prove later.day(date).turnover.has_just_lost(typed)
+  prove later.day(date).name_history.has_just_lost(typed)
   prove repeated.key == typed.key
   prove later.find(date, typed) is none
 }

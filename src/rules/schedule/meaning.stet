@@ -13,7 +13,7 @@ pub spec fn Schedule.is_after(self, earlier: Schedule, change: Change) -> Bool {
     :cancel(date, name) => earlier.find(date, name) is some(was)
       and @find(date, name) is none
       // The date remembers the name, so that a repeat can't take a lookalike for it.
-      and @day(date).turnover.just_removed().has(was.name)
+      and @day(date).name_history.just_removed().has(was.name)
     :replace(leaver, hand_over) => @has_handed_over(earlier, leaver, hand_over)
     :away(leaver, period, hand_overs) => earlier.is_cleared_by(hand_overs, leaver, period)
       and @absences.is_after_marking(earlier.absences, leaver, period, is_away: true)
