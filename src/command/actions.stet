@@ -99,11 +99,11 @@ spec fn adds_no_lookalike(schedule: Schedule, change: Change) -> Bool {
     :add_interpreter(name, languages) => {
       everyone = schedule.roster.interpreters
       is_listed = any listed in everyone { listed.name.key == name.key }
-      (is_listed or every listed in everyone { not listed.name.looks_like(name) })
+      (is_listed or every listed in everyone { not listed.name.matches_loosely(name) })
         and every language in languages { not schedule.roster.has_other_spelling(language) }
     }
     :book(date, booked) => every _, other in schedule.day(date).proceedings {
-      not other.name.looks_like(booked.name)
+      not other.name.matches_loosely(booked.name)
     }
     :extend(_, _, _) | :cancel(_, _) | :replace(_, _) | :away(_, _, _) | :back(_, _) => true
     :drop_languages(_, _) => true

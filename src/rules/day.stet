@@ -41,7 +41,10 @@ pub fn Day.names(self) -> List<Name> { @proceedings.values().map(proceeding => p
 // Returns the name of the proceeding that a `cancel` means. Once two spellings have been booked
 // side by side, that's the typed one, or else a repeat would find the other.
 pub fn Day.name_to_cancel(self, typed: Name) -> Name {
-  claim if @proceedings.get(result.key) is some(found) { typed.could_mean(found.name) }
+  claim if @proceedings.get(result.key) is some(found) {
+    typed.matches_exactly_or_loosely(found.name)
+  }
+
   claim if @proceedings.has(typed.key) or @name_history.has_just_lost(typed) {
     result.key == typed.key
   }
@@ -89,11 +92,14 @@ pub fn Day.work_in(self, interpreter: InterpreterId, languages: [Name]) -> List<
     result.has(each)
       == (@proceedings.get(each.name.key) == each
         and each.rotation.team.has(interpreter)
-        and each.language.is_among(languages))
+        and each.language.has_exact_match_in(languages))
   }
 
   @proceedings
-    .filter((_, each) => each.rotation.team.has(interpreter) and each.language.is_among(languages))
+    .filter(
+      (_, each) => each.rotation.team.has(interpreter)
+        and each.language.has_exact_match_in(languages)
+    )
     .values()
 }
 

@@ -28,32 +28,38 @@ fn without_direction_marks(text: Str) -> Text {
   text.replace("\u{200e}", "").replace("\u{200f}", "").replace("\u{61c}", "")
 }
 
-// Returns true if these are two ways of typing one name. That's looser than having the same key,
-// which has to stay as it is in earlier ledgers.
-pub fn Name.looks_like(self, other: Name) -> Bool { @plain_spelling() == other.plain_spelling() }
+// Two names match exactly if they have the same key.
+pub fn Name.has_exact_match_in(self, names: [Name]) -> Bool { names.any(each => each.key == @key) }
 
-pub fn Name.could_mean(self, other: Name) -> Bool { other.key == @key or other.looks_like(self) }
+// Returns true if these are two ways of typing one name, or "lookalikes". That's looser than having
+// the same key, which has to stay as it is in earlier ledgers.
+pub fn Name.matches_loosely(self, other: Name) -> Bool {
+  @plain_spelling() == other.plain_spelling()
+}
+
+// Another version of Unicode may have made the keys, so an exact match needn't be a loose one.
+pub fn Name.matches_exactly_or_loosely(self, other: Name) -> Bool {
+  other.key == @key or other.matches_loosely(self)
+}
 
 // The Arabic and ideographic commas count too, and so does any width of each.
 pub fn Name.has_comma(self) -> Bool {
   @plain_spelling().chars.any(char => char is ',' | '\u{60c}' | '\u{3001}')
 }
 
-pub fn Name.is_among(self, names: [Name]) -> Bool { names.any(each => each.key == @key) }
-
 // Returns the known name that this one means, or this one if it's new. An exact match comes first,
 // because an earlier ledger may have two names that look the same.
 pub fn Name.as_known(self, known: [Name]) -> Name {
   claim if known.any(each => each.key == @key) {
     known.has(result) and result.key == @key
-  } else if known.any(each => each.looks_like(self)) {
-    known.has(result) and result.looks_like(self)
+  } else if known.any(each => each.matches_loosely(self)) {
+    known.has(result) and result.matches_loosely(self)
   } else {
     result == self
   }
 
   known.first_where(each => each.key == @key)
-    else known.first_where(each => each.looks_like(self))
+    else known.first_where(each => each.matches_loosely(self))
     else self
 }
 

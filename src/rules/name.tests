@@ -27,7 +27,9 @@ test "no character's case or form makes another name" {
       unicode.nfd(text),
       unicode.nfkc(text),
     ] {
-      if retyped != text { expect within_name(retyped).looks_like(within_name(text)) }
+      if retyped != text {
+        expect within_name(retyped).matches_loosely(within_name(text))
+      }
     }
   }
 }
@@ -35,11 +37,13 @@ test "no character's case or form makes another name" {
 // Unicode's own rules of case leave these pairs out.
 test "Turkish capitals don't make another name" {
   (small, capital) = each(("i", "İ"), ("ı", "I"))
-  expect within_name(small).looks_like(within_name(capital))
+  expect within_name(small).matches_loosely(within_name(capital))
 }
 
 test "no kind of dash makes another name" {
-  for dash in chars_that_are("Dash") { expect within_name("{dash}").looks_like(within_name("-")) }
+  for dash in chars_that_are("Dash") {
+    expect within_name("{dash}").matches_loosely(within_name("-"))
+  }
 }
 
 // README.md promises just these, so the two lists change together.
@@ -50,7 +54,8 @@ const other_forms = "\u{374}\u{384}\u{1fef}\u{1ffd}\u{ff07}\u{ff40}"
 
 test "of all characters, just the listed ones count as apostrophes" {
   straight = within_name("'")
-  matching = chars_that_are("Assigned").filter(char => within_name("{char}").looks_like(straight))
+  matching =
+    chars_that_are("Assigned").filter(char => within_name("{char}").matches_loosely(straight))
   expect matching == "{apostrophes}{other_forms}".char_list().sorted()
 }
 
@@ -58,21 +63,22 @@ test "any two apostrophes match, wherever they are in a name" {
   shape = each("_Ali", "Sa_id", "Ala_", "Abd _Ali", "Ala_ Din", "K_iche_")
   for one in apostrophes.chars {
     for other in apostrophes.chars {
-      expect named(shape.replace("_", "{one}")).looks_like(named(shape.replace("_", "{other}")))
+      expect named(shape.replace("_", "{one}"))
+        .matches_loosely(named(shape.replace("_", "{other}")))
     }
   }
 }
 
 test "no kind of quotation mark makes another name" {
   for mark in "“”„\u{201f}\u{ff02}".chars {
-    expect within_name("{mark}").looks_like(within_name("\""))
+    expect within_name("{mark}").matches_loosely(within_name("\""))
   }
 }
 
 test "an invisible character is no name by itself, and doesn't make another name" {
   for char in chars_that_are("Default_Ignorable_Code_Point") {
     expect Name.of("{char}") is none and Name.of("{char} {char}") is none
-    expect within_name("{char}").looks_like(within_name(""))
+    expect within_name("{char}").matches_loosely(within_name(""))
   }
 }
 
@@ -116,9 +122,9 @@ test "other letters, digits, accents and marks make different names" {
   parts = "abcdefghijklmnopqrstuvwxyz0123456789éèñçşșğíîżøłбжαβ李王김민محيیשל-'\"./ ".char_list()
   for one in parts {
     for other in parts {
-      expect within_name("{one}").looks_like(within_name("{other}")) == (one == other)
+      expect within_name("{one}").matches_loosely(within_name("{other}")) == (one == other)
     }
 
-    expect not within_name("{one}").looks_like(within_name(""))
+    expect not within_name("{one}").matches_loosely(within_name(""))
   }
 }

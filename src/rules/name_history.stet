@@ -18,7 +18,7 @@ pub spec fn NameHistory.just_removed(self) -> [Name] {
 }
 
 pub spec fn NameHistory.has_just_lost(self, typed: Name) -> Bool {
-  any each in @just_removed() { typed.could_mean(each) }
+  any each in @just_removed() { typed.matches_exactly_or_loosely(each) }
 }
 
 pub fn NameHistory.note_arrival(edit self, name: Name) {
@@ -30,18 +30,21 @@ pub fn NameHistory.note_removal(edit self, take names: List<Name>) { @moves.push
 // Returns true if two spellings of the typed name have ever been here side by side. The names that
 // are `present` are those that are here now.
 pub fn NameHistory.has_had_two(self, typed: Name, present: [Name]) -> Bool {
-  claim if @has_just_lost(typed) and present.any(each => typed.could_mean(each)) { result }
+  claim if @has_just_lost(typed) and present.any(each => typed.matches_exactly_or_loosely(each)) {
+    result
+  }
 
-  var spellings = present.filter(each => typed.could_mean(each))
+  var spellings = present.filter(each => typed.matches_exactly_or_loosely(each))
   for at, move in reverse @moves {
-    invariant if @has_just_lost(typed) and present.any(each => typed.could_mean(each)) {
+    invariant if @has_just_lost(typed)
+        and present.any(each => typed.matches_exactly_or_loosely(each)) {
       spellings.size > if at == @moves.size { 0 } else { 1 }
     }
 
     if spellings.size > 1 { return true }
     match move {
       :came(key) => spellings.retain(each => each.key != key)
-      :went(names) => spellings.append(names.filter(each => typed.could_mean(each)))
+      :went(names) => spellings.append(names.filter(each => typed.matches_exactly_or_loosely(each)))
     }
   }
 

@@ -11,9 +11,7 @@ pub type Interpreter {
   pub readonly language_history: NameHistory,
 }
 
-pub fn Interpreter.speaks(self, language: Name) -> Bool {
-  @languages.any(spoken => spoken.key == language.key)
-}
+pub fn Interpreter.speaks(self, language: Name) -> Bool { language.has_exact_match_in(@languages) }
 
 // Nobody is ever removed, so an id always means the same person.
 pub type Roster { pub readonly interpreters: List<Interpreter> }
@@ -29,7 +27,7 @@ pub fn Roster.new() -> Roster { Roster { interpreters: [] } }
 pub fn Roster.find(self, name: Name) -> InterpreterId? {
   claim if result is some(id) {
     0 <= Int(id) < @interpreters.size
-      and (@get(id).name.key == name.key or @get(id).name.looks_like(name))
+      and (@get(id).name.key == name.key or @get(id).name.matches_loosely(name))
   }
 
   claim every at, listed in @interpreters {
@@ -37,11 +35,11 @@ pub fn Roster.find(self, name: Name) -> InterpreterId? {
   }
 
   claim if result is none {
-    every listed in @interpreters { not listed.name.looks_like(name) }
+    every listed in @interpreters { not listed.name.matches_loosely(name) }
   }
 
   at = @interpreters.find_where(interpreter => interpreter.name.key == name.key)
-    else @interpreters.find_where(interpreter => interpreter.name.looks_like(name))
+    else @interpreters.find_where(interpreter => interpreter.name.matches_loosely(name))
   InterpreterId(try at)
 }
 
@@ -62,7 +60,7 @@ pub fn Roster.languages(self) -> List<Name> {
 // Nobody speaks the language as it's spelled here, but someone speaks one that looks like it.
 pub spec fn Roster.has_other_spelling(self, language: Name) -> Bool {
   (every listed in @interpreters { not listed.speaks(language) }) and any listed in @interpreters {
-    any spoken in listed.languages { spoken.looks_like(language) }
+    any spoken in listed.languages { spoken.matches_loosely(language) }
   }
 }
 
@@ -70,7 +68,7 @@ pub spec fn Roster.has_other_spelling(self, language: Name) -> Bool {
 pub fn Roster.as_spoken(self, typed: [Name]) -> List<Name> {
   claim result.size == typed.size
   claim every at, language in result {
-    language.key == typed[at].key or language.looks_like(typed[at])
+    language.key == typed[at].key or language.matches_loosely(typed[at])
   }
 
   claim every language in result { not @has_other_spelling(language) }
@@ -88,7 +86,7 @@ pub fn Roster.as_spoken(self, typed: [Name]) -> List<Name> {
 // Returns the language that a `drop` means. Once the interpreter has had two spellings side by
 // side, that's the typed one, or else a repeat would find the other.
 pub fn Roster.language_to_drop(self, id: InterpreterId, typed: Name) -> Name {
-  claim typed.could_mean(result)
+  claim typed.matches_exactly_or_loosely(result)
   claim if @speaks(id, result) { result == typed or @get(id).languages.has(result) }
   claim if @speaks(id, typed) { result.key == typed.key }
   claim if @get(id).language_history.has_just_lost(typed) and @speaks(id, result) {
@@ -99,7 +97,7 @@ pub fn Roster.language_to_drop(self, id: InterpreterId, typed: Name) -> Name {
   if language_history.has_had_two(typed, languages) { return typed }
 
   // Their own lookalike comes before anyone else's, but after anyone's exact spelling.
-  others = @languages().filter(each => not each.is_among(languages))
+  others = @languages().filter(each => not each.has_exact_match_in(languages))
   typed.as_known(languages + others)
 }
 
@@ -165,7 +163,7 @@ pub fn Roster.add(edit self, name: Name, languages: [Name]) {
 
 // Returns the languages that they'd have left without these.
 pub fn Interpreter.languages_without(self, dropped: [Name]) -> List<Name> {
-  @languages.filter(spoken => not spoken.is_among(dropped))
+  @languages.filter(spoken => not spoken.has_exact_match_in(dropped))
 }
 
 // Everyone keeps their place, and only one of them loses any languages.
@@ -187,7 +185,7 @@ spec fn Interpreter.has_lost(self, was: Interpreter, dropped: [Name]) -> Bool {
   @languages == was.languages.filter(spoken => every each in dropped { each.key != spoken.key })
     // What they lost is remembered, so that a repeat can't take a lookalike for it.
     and every lost in was.languages {
-      if lost.is_among(dropped) { @language_history.just_removed().has(lost) }
+      if lost.has_exact_match_in(dropped) { @language_history.just_removed().has(lost) }
     }
 }
 
@@ -203,7 +201,7 @@ pub fn Roster.drop(edit self, id: InterpreterId, languages: [Name]) {
 
   edit interpreter = @interpreters[Int(id)]
   interpreter.language_history.note_removal(
-    interpreter.languages.filter(each => each.is_among(languages))
+    interpreter.languages.filter(each => each.has_exact_match_in(languages))
   )
   interpreter.languages = interpreter.languages_without(languages)
 }

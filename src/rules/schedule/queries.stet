@@ -12,12 +12,12 @@ pub fn Schedule.find(self, date: Date, name: Name) -> read Proceeding? {
 // Returns the spelling that a proceeding was booked with, or the typed name if it's new.
 pub fn Schedule.as_booked(self, date: Date, typed: Name) -> Name {
   // It never leads to some other proceeding.
-  claim result.key == typed.key or (@find(date, typed) is none and result.looks_like(typed))
+  claim result.key == typed.key or (@find(date, typed) is none and result.matches_loosely(typed))
 
   // It misses none that looks like it.
   claim if @find(date, result) is none {
     result == typed
-      and every _, other in @day(date).proceedings { not other.name.looks_like(typed) }
+      and every _, other in @day(date).proceedings { not other.name.matches_loosely(typed) }
   }
 
   typed.as_known(@day(date).names())
