@@ -6,6 +6,7 @@ import engine/ledger { Booking, Ledger, StorageError }
 import rules/absence { Period }
 import rules/day { Proceeding }
 import rules/name { Name }
+import rules/resolve
 import rules/rotation { InterpreterId }
 import rules/schedule { Change, Refusal, Schedule }
 import rules/span { Span }
@@ -43,23 +44,24 @@ spec fn carries_out(schedule: Schedule, change: Change, command: Command) -> Boo
   match command {
     :add(typed, spoken) => change is :add_interpreter(name, languages)
       and name
-        == (if schedule.roster.find(typed.name) is some(id) {
+        == (if resolve.interpreter(schedule.roster, typed.name) is some(id) {
           schedule.roster.get(id).name
         } else {
           typed.name
         })
-      and languages == schedule.roster.as_spoken(spoken.map(language => language.name))
+      and languages
+        == resolve.languages_to_add(schedule.roster, spoken.map(language => language.name))
     :drop(who, spoken) => change is :drop_languages(id, languages)
-      and schedule.roster.find(who.name) == id
+      and resolve.interpreter(schedule.roster, who.name) == id
       and languages.size == spoken.size
       and every at, typed in spoken {
-        languages[at] == schedule.roster.language_to_drop(id, typed.name)
+        languages[at] == resolve.language_to_drop(schedule.roster, id, typed.name)
       }
     :book(date, typed, options) => change is :book(its_date, booked)
       and its_date == date
       and booked.name == typed.name
       and booked.room == options.room.name
-      and booked.language == options.language.name.as_known(schedule.roster.languages())
+      and booked.language == resolve.spelling(options.language.name, schedule.roster.languages())
       and booked.rotation.span.start == options.from.minute
       and booked.rotation.span.end == options.to.minute
       and starts_with(
@@ -70,24 +72,26 @@ spec fn carries_out(schedule: Schedule, change: Change, command: Command) -> Boo
       )
     :extend(date, typed, options) => change is :extend(its_date, name, rotation)
       and its_date == date
-      and name == schedule.as_booked(date, typed.name)
+      and name == resolve.proceeding(schedule.day(date), typed.name)
       and rotation.span.end == options.to.minute
       and if options.partner is some(partner) {
-        rotation.team is :pair(_, second) and schedule.roster.find(partner.name) == second
+        rotation.team is :pair(_, second)
+          and resolve.interpreter(schedule.roster, partner.name) == second
       }
-    :cancel(date, typed) => change == :cancel(date, schedule.day(date).name_to_cancel(typed.name))
+    :cancel(date, typed) =>
+      change == :cancel(date, resolve.proceeding_to_cancel(schedule.day(date), typed.name))
     :replace(date, typed, who, options) => change is :replace(leaver, hand_over)
-      and schedule.roster.find(who.name) == leaver
+      and resolve.interpreter(schedule.roster, who.name) == leaver
       and hand_over.date == date
-      and hand_over.name == schedule.as_booked(date, typed.name)
+      and hand_over.name == resolve.proceeding(schedule.day(date), typed.name)
       and if options.substitute is some(other) {
-        schedule.roster.find(other.name) == hand_over.substitute
+        resolve.interpreter(schedule.roster, other.name) == hand_over.substitute
       }
     :away(who, when, _) => change is :away(leaver, period, _)
-      and schedule.roster.find(who.name) == leaver
+      and resolve.interpreter(schedule.roster, who.name) == leaver
       and is_as_typed(period, when)
     :back(who, when) => change is :back(id, period)
-      and schedule.roster.find(who.name) == id
+      and resolve.interpreter(schedule.roster, who.name) == id
       and is_as_typed(period, when)
     :interpreters(_) | :day(_, _) => false
   }
@@ -100,7 +104,9 @@ spec fn adds_no_lookalike(schedule: Schedule, change: Change) -> Bool {
       everyone = schedule.roster.interpreters
       is_listed = any listed in everyone { listed.name.key == name.key }
       (is_listed or every listed in everyone { not listed.name.matches_loosely(name) })
-        and every language in languages { not schedule.roster.has_other_spelling(language) }
+        and every language in languages {
+          not resolve.has_other_spelling(schedule.roster, language)
+        }
     }
     :book(date, booked) => every _, other in schedule.day(date).proceedings {
       not other.name.matches_loosely(booked.name)
@@ -169,25 +175,25 @@ pub fn run(folder: Path, command: Command) -> Text fails Refusal | StaffingProbl
 
 fn add(folder: Path, typed: Name, spoken: [Name]) -> Text {
   ledger = Ledger.open_or_create(folder)
-  name = ledger.schedule().roster.as_listed(typed)
-  languages = ledger.schedule().roster.as_spoken(spoken)
+  name = resolve.interpreter_to_add(ledger.schedule().roster, typed)
+  languages = resolve.languages_to_add(ledger.schedule().roster, spoken)
   saved = ledger.hold(:add_interpreter(name, languages)).commit()
-  id = saved.schedule().roster.find(name) else panic("they were just added")
+  id = resolve.interpreter(saved.schedule().roster, name) else panic("they were just added")
   sheets.interpreter(saved.schedule().roster.get(id))
 }
 
 fn drop(folder: Path, who: Name, spoken: [Name]) -> Text {
   ledger = Ledger.open(folder)
   id = interpreter_named(ledger.schedule(), who)
-  languages = spoken.map(typed => ledger.schedule().roster.language_to_drop(id, typed))
+  languages = spoken.map(typed => resolve.language_to_drop(ledger.schedule().roster, id, typed))
   saved = ledger.hold(:drop_languages(id, languages)).commit()
   sheets.interpreter(saved.schedule().roster.get(id))
 }
 
 fn book(folder: Path, date: Date, typed: Name, options: Book) -> Text {
   ledger = Ledger.open(folder)
-  name = ledger.schedule().as_booked(date, typed)
-  language = options.language.name.as_known(ledger.schedule().roster.languages())
+  name = resolve.proceeding(ledger.schedule().day(date), typed)
+  language = resolve.language_to_book(ledger.schedule().roster, options.language.name)
   span = Span { start: options.from.minute, end: options.to.minute }
   request = Request { date, name, room: options.room.name, language, span }
 
@@ -204,7 +210,7 @@ fn extend(folder: Path, date: Date, typed: Name, options: Extend) -> Text {
   wanted: List<Name> = if options.partner is some(partner) { [partner.name] } else { [] }
 
   ledger = Ledger.open(folder)
-  name = ledger.schedule().as_booked(date, typed)
+  name = resolve.proceeding(ledger.schedule().day(date), typed)
   proceeding = plan_extension(ledger.schedule(), date, name, options.to.minute, wanted)
   booking = ledger.hold(:extend(date, name, proceeding.rotation))
   if options.dry_run {
@@ -216,18 +222,18 @@ fn extend(folder: Path, date: Date, typed: Name, options: Extend) -> Text {
 
 fn cancel(folder: Path, date: Date, typed: Name) -> Text {
   ledger = Ledger.open(folder)
-  name = ledger.schedule().day(date).name_to_cancel(typed)
+  name = resolve.proceeding_to_cancel(ledger.schedule().day(date), typed)
   proceeding = copy ledger.schedule().find(date, name) else fail Refusal.not_booked(date, name)
   sheets.cancellation(ledger.hold(:cancel(date, name)).commit().schedule().roster, date, proceeding)
 }
 
 fn interpreter_named(schedule: Schedule, name: Name) -> InterpreterId {
-  schedule.roster.find(name) else fail StaffingProblem.unknown_interpreter(name)
+  resolve.interpreter(schedule.roster, name) else fail StaffingProblem.unknown_interpreter(name)
 }
 
 fn replace_one(folder: Path, date: Date, typed: Name, who: Name, options: Replace) -> Text {
   ledger = Ledger.open(folder)
-  name = ledger.schedule().as_booked(date, typed)
+  name = resolve.proceeding(ledger.schedule().day(date), typed)
   leaver = interpreter_named(ledger.schedule(), who)
   hand_over = plan_replacement(ledger.schedule(), date, name, leaver, options.substitute?.name)
 

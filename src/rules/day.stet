@@ -38,21 +38,6 @@ pub fn Day.new() -> Day { Day { proceedings: Map(), name_history: NameHistory.ne
 
 pub fn Day.names(self) -> List<Name> { @proceedings.values().map(proceeding => proceeding.name) }
 
-// Returns the name of the proceeding that a `cancel` means. Once two spellings have been booked
-// side by side, that's the typed one, or else a repeat would find the other.
-pub fn Day.name_to_cancel(self, typed: Name) -> Name {
-  claim if @proceedings.get(result.key) is some(found) {
-    typed.matches_exactly_or_loosely(found.name)
-  }
-
-  claim if @proceedings.has(typed.key) or @name_history.has_just_lost(typed) {
-    result.key == typed.key
-  }
-
-  names = @names()
-  if @name_history.has_had_two(typed, names) { typed } else { typed.as_known(names) }
-}
-
 // Returns a proceeding, other than the one called `except`, that needs the interpreter in `span`.
 pub fn Day.clash(self, interpreter: InterpreterId, span: Span, except: Name) -> read Proceeding? {
   claim (result is none) == every key, other in @proceedings {

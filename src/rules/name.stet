@@ -5,7 +5,7 @@ import bytes { Bytes }
 import unicode
 
 // The schedule tells names apart by their keys, which are saved, so that replay doesn't depend on
-// the version of Unicode. A typed name may mean one with another key, which `as_known` finds.
+// the version of Unicode. A typed name may mean one with another key, which resolve.stet finds.
 pub type Name { pub readonly text: Text, pub readonly key: Text }
 
 pub Name is Bytes, Equal
@@ -45,22 +45,6 @@ pub fn Name.matches_exactly_or_loosely(self, other: Name) -> Bool {
 // The Arabic and ideographic commas count too, and so does any width of each.
 pub fn Name.has_comma(self) -> Bool {
   @plain_spelling().chars.any(char => char is ',' | '\u{60c}' | '\u{3001}')
-}
-
-// Returns the known name that this one means, or this one if it's new. An exact match comes first,
-// because an earlier ledger may have two names that look the same.
-pub fn Name.as_known(self, known: [Name]) -> Name {
-  claim if known.any(each => each.key == @key) {
-    known.has(result) and result.key == @key
-  } else if known.any(each => each.matches_loosely(self)) {
-    known.has(result) and result.matches_loosely(self)
-  } else {
-    result == self
-  }
-
-  known.first_where(each => each.key == @key)
-    else known.first_where(each => each.matches_loosely(self))
-    else self
 }
 
 // Leaves out what depends on the keyboard, or on where the text was pasted from. Accents stay.

@@ -22,31 +22,7 @@ pub type Roster { pub readonly interpreters: List<Interpreter> }
 
 pub fn Roster.new() -> Roster { Roster { interpreters: [] } }
 
-// Finds the person whom a typed name means. An exact match comes first, because an earlier ledger
-// may list two names that look the same.
-pub fn Roster.find(self, name: Name) -> InterpreterId? {
-  claim if result is some(id) {
-    0 <= Int(id) < @interpreters.size
-      and (@get(id).name.key == name.key or @get(id).name.matches_loosely(name))
-  }
-
-  claim every at, listed in @interpreters {
-    if listed.name.key == name.key { result == InterpreterId(at) }
-  }
-
-  claim if result is none {
-    every listed in @interpreters { not listed.name.matches_loosely(name) }
-  }
-
-  at = @interpreters.find_where(interpreter => interpreter.name.key == name.key)
-    else @interpreters.find_where(interpreter => interpreter.name.matches_loosely(name))
-  InterpreterId(try at)
-}
-
-// Returns the roster's spelling of a name, or the name itself if it's new.
-pub fn Roster.as_listed(self, name: Name) -> Name {
-  if @find(name) is some(id) { @get(id).name } else { name }
-}
+pub fn Roster.names(self) -> List<Name> { @interpreters.map(interpreter => interpreter.name) }
 
 // Returns the languages that anyone speaks, with repeats.
 pub fn Roster.languages(self) -> List<Name> {
@@ -55,50 +31,6 @@ pub fn Roster.languages(self) -> List<Name> {
   }
 
   @interpreters.flat_map(interpreter => interpreter.languages)
-}
-
-// Nobody speaks the language as it's spelled here, but someone speaks one that looks like it.
-pub spec fn Roster.has_other_spelling(self, language: Name) -> Bool {
-  (every listed in @interpreters { not listed.speaks(language) }) and any listed in @interpreters {
-    any spoken in listed.languages { spoken.matches_loosely(language) }
-  }
-}
-
-// Returns the roster's spelling of each language. One that's new is spelled as it first appears.
-pub fn Roster.as_spoken(self, typed: [Name]) -> List<Name> {
-  claim result.size == typed.size
-  claim every at, language in result {
-    language.key == typed[at].key or language.matches_loosely(typed[at])
-  }
-
-  claim every language in result { not @has_other_spelling(language) }
-
-  var known = @languages(), spelled = List<Name>()
-  for language in typed {
-    spelling = language.as_known(known)
-    known.push(spelling)
-    spelled.push(spelling)
-  }
-
-  spelled
-}
-
-// Returns the language that a `drop` means. Once the interpreter has had two spellings side by
-// side, that's the typed one, or else a repeat would find the other.
-pub fn Roster.language_to_drop(self, id: InterpreterId, typed: Name) -> Name {
-  claim typed.matches_exactly_or_loosely(result)
-  claim if @speaks(id, result) { result == typed or @get(id).languages.has(result) }
-  claim if @speaks(id, typed) { result.key == typed.key }
-  claim if @get(id).language_history.has_just_lost(typed) and @speaks(id, result) {
-    result.key == typed.key
-  }
-
-  Interpreter { languages, language_history, .. } = @get(id)
-  if language_history.has_had_two(typed, languages) { return typed }
-
-  // Their own lookalike comes before anyone else's, but after anyone's exact spelling.
-  others = @languages().filter(each => not each.has_exact_match_in(languages))
-  typed.as_known(languages + others)
 }
 
 pub fn Roster.has(self, id: InterpreterId) -> Bool { 0 <= Int(id) < @interpreters.size }

@@ -9,6 +9,7 @@ import ./absence { Absences, Period }
 import ./agenda { Agenda }
 import ./day { Day, Proceeding }
 import ./name { Name }
+import ./resolve
 import ./roster { Roster }
 import ./rotation { InterpreterId, Rotation }
 import ./span { Span }

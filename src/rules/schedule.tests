@@ -57,19 +57,6 @@ test "an extension keeps the start and the team, and stops at the next proceedin
   expect schedule.find(monday, trial)?.rotation.span == hours(9, 13)
 }
 
-test "two proceedings that look the same in an earlier ledger can each be found" {
-  var schedule = with_trial()
-  pasted = named("trial\u{200b}")
-  schedule.apply(:book(monday, in_spanish(pasted.text, hours(13, 14), [ana])))
-
-  expect schedule.as_booked(monday, named("TRIAL")) == named("trial")
-  expect schedule.as_booked(monday, pasted) == pasted
-
-  schedule.apply(:cancel(monday, named("trial")))
-  expect schedule.as_booked(monday, named("trial")) == pasted
-  expect schedule.as_booked(tuesday, named("trial")) == named("trial")
-}
-
 fn trial_to(substitute: InterpreterId) -> HandOver {
   HandOver { date: monday, name: named("trial"), substitute }
 }

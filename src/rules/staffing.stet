@@ -5,6 +5,7 @@ pub module
 import time { Date }
 import ./day { Day, Proceeding }
 import ./name { Name }
+import ./resolve
 import ./roster { Roster }
 import ./rotation { InterpreterId, Rotation, team_size }
 import ./schedule { Change, Refusal, Schedule }
@@ -33,7 +34,7 @@ pub spec fn starts_with(
 ) -> Bool {
   kept.size + wanted.size <= team.size
     and kept.is_prefix_of(team)
-    and every at, name in wanted { roster.find(name) == team[kept.size + at] }
+    and every at, name in wanted { resolve.interpreter(roster, name) == team[kept.size + at] }
 }
 
 // The rules allow this rotation for the request, and it has the people who were asked for.
@@ -179,7 +180,8 @@ fn complete_team(
   for name in wanted {
     invariant members.all_distinct(id => id)
 
-    id = schedule.roster.find(name) else fail StaffingProblem.unknown_interpreter(name)
+    id = resolve.interpreter(schedule.roster, name)
+      else fail StaffingProblem.unknown_interpreter(name)
     if members.has(id) {
       fail StaffingProblem.named_twice(schedule.roster.get(id).name)
     }

@@ -6,6 +6,7 @@ import time { Date }
 import ./absence { Period }
 import ./day { Proceeding }
 import ./name { Name }
+import ./resolve
 import ./rotation { InterpreterId }
 import ./schedule { HandOver, Refusal, Schedule }
 import ./staffing { Request, StaffingProblem, available_interpreters, booked_minutes, workload }
@@ -59,7 +60,10 @@ pub fn plan_replacement(
 ) -> HandOver fails Refusal | StaffingProblem {
   require schedule.roster.has(leaver)
   claim if succeeds { result.date == date and result.name == name }
-  claim if succeeds and wanted is some(other) { schedule.roster.find(other) == result.substitute }
+  claim if succeeds and wanted is some(other) {
+    resolve.interpreter(schedule.roster, other) == result.substitute
+  }
+
   claim if succeeds and wanted is none {
     schedule.allows(leaver, result) and is_fair_hand_over(schedule, [], result)
   }
@@ -67,7 +71,7 @@ pub fn plan_replacement(
   // A member of the team is only refused if the substitute is unknown, or nobody could stand in.
   claim if fails and schedule.find(date, name) is some(was) and was.rotation.team.has(leaver) {
     if wanted is some(other) {
-      schedule.roster.find(other) is none
+      resolve.interpreter(schedule.roster, other) is none
     } else {
       has_no_substitute(schedule, date, was)
     }
@@ -78,7 +82,7 @@ pub fn plan_replacement(
   if not existing.rotation.team.has(leaver) { fail Refusal.not_on_team(who, existing) }
 
   substitute = if wanted is some(other) {
-    schedule.roster.find(other) else fail StaffingProblem.unknown_interpreter(other)
+    resolve.interpreter(schedule.roster, other) else fail StaffingProblem.unknown_interpreter(other)
   } else {
     choose_substitute(schedule, date, existing, Gained())
       else fail StaffingProblem.no_substitute(who, [(date, existing)])

@@ -60,8 +60,8 @@ pub proof fn a_repeated_cancel_is_refused(
   repeated: Name,
 ) {
   require later.is_after(earlier, :cancel(date, canceled))
-  require canceled == earlier.day(date).name_to_cancel(typed)
-  require repeated == later.day(date).name_to_cancel(typed)
+  require canceled == resolve.proceeding_to_cancel(earlier.day(date), typed)
+  require repeated == resolve.proceeding_to_cancel(later.day(date), typed)
   claim later.refusal(:cancel(date, repeated)) is not none
 
   prove later.day(date).name_history.has_just_lost(typed)
@@ -79,8 +79,8 @@ pub proof fn a_repeated_drop_is_refused(
   repeated: List<Name>,
 ) {
   require earlier.can_drop(id, dropped), later.is_after(earlier, :drop_languages(id, dropped))
-  require dropped.has(earlier.roster.language_to_drop(id, typed))
-  require repeated.has(later.roster.language_to_drop(id, typed))
+  require dropped.has(resolve.language_to_drop(earlier.roster, id, typed))
+  require repeated.has(resolve.language_to_drop(later.roster, id, typed))
   claim not later.can_drop(id, repeated)
 }
 

@@ -9,20 +9,6 @@ pub fn Schedule.find(self, date: Date, name: Name) -> read Proceeding? {
   @day(date).proceedings.get(name.key)
 }
 
-// Returns the spelling that a proceeding was booked with, or the typed name if it's new.
-pub fn Schedule.as_booked(self, date: Date, typed: Name) -> Name {
-  // It never leads to some other proceeding.
-  claim result.key == typed.key or (@find(date, typed) is none and result.matches_loosely(typed))
-
-  // It misses none that looks like it.
-  claim if @find(date, result) is none {
-    result == typed
-      and every _, other in @day(date).proceedings { not other.name.matches_loosely(typed) }
-  }
-
-  typed.as_known(@day(date).names())
-}
-
 // The proceeding is booked on that date, has the interpreter on its team, and overlaps the period.
 pub spec fn Schedule.needs(
   self,
