@@ -311,10 +311,10 @@ fn Model.sheets(self, day: Weekday) -> Text {
   if pages.is_empty() { "Nothing is booked on {day.date}\n" } else { pages.join("\n") }
 }
 
-// Each of these gives a name another key.
-type Spelling = plain | with_invisible | full_width
+// Ways to type any name, each of which gives it another key.
+type TypingStyle = plain | with_invisible | full_width
 
-fn Spelling.typed(self, text: Str) -> TypedName {
+fn TypingStyle.typed(self, text: Str) -> TypedName {
   spelled = match self {
     :plain => "{text}"
     :with_invisible => "{text}\u{200b}"
@@ -326,12 +326,12 @@ fn Spelling.typed(self, text: Str) -> TypedName {
 }
 
 // For a name that's only looked up, and so has to be printed as it was first typed.
-fn Spelling.shouted(self, text: Str) -> TypedName { @typed(text.upper_ascii()) }
+fn TypingStyle.shouted(self, text: Str) -> TypedName { @typed(text.upper_ascii()) }
 
 fn show_roster(on: Date? = none) -> Command { :interpreters(ShowRoster { on }) }
 
-fn show_day_of(person: Person, day: Weekday, spelling: Spelling = :plain) -> Command {
-  :day(day.date, ShowDay { interpreter: spelling.shouted(person.name) })
+fn show_day_of(person: Person, day: Weekday, style: TypingStyle = :plain) -> Command {
+  :day(day.date, ShowDay { interpreter: style.shouted(person.name) })
 }
 
 fn Leave.when(self) -> When {
@@ -344,56 +344,50 @@ fn Leave.when(self) -> When {
   }
 }
 
-fn command_for(step: Step, spelling: Spelling = :plain) -> Command {
+fn command_for(step: Step, style: TypingStyle = :plain) -> Command {
   match step {
-    :add(person, language, none) =>
-      :add(spelling.typed(person.name), [spelling.typed(language.name)])
-    :add(person, language, some(another)) => :add(spelling.typed(person.name), [
-      spelling.typed(language.name),
-      spelling.typed(another.name),
-    ])
+    :add(person, language, none) => :add(style.typed(person.name), [style.typed(language.name)])
+    :add(person, language, some(another)) =>
+      :add(style.typed(person.name), [style.typed(language.name), style.typed(another.name)])
     :drop(person, language, none) =>
-      :drop(spelling.shouted(person.name), [spelling.shouted(language.name)])
-    :drop(person, language, some(another)) => :drop(spelling.shouted(person.name), [
-      spelling.shouted(language.name),
-      spelling.shouted(another.name),
-    ])
+      :drop(style.shouted(person.name), [style.shouted(language.name)])
+    :drop(person, language, some(another)) =>
+      :drop(style.shouted(person.name), [style.shouted(language.name), style.shouted(another.name)])
     :book(day, case, one, other, language, wanted, dry_run) => :book(
       day.date,
-      spelling.typed(case.name),
+      style.typed(case.name),
       Book {
         from: ClockTime { minute: min(one.minute, other.minute) },
         to: ClockTime { minute: max(one.minute, other.minute) },
-        language: spelling.typed(language.name),
-        room: spelling.typed(case.room),
-        interpreters: wanted.map(person => spelling.shouted(person.name)),
+        language: style.typed(language.name),
+        room: style.typed(case.room),
+        interpreters: wanted.map(person => style.shouted(person.name)),
         dry_run,
       },
     )
     :extend(day, case, time, partner, dry_run) => :extend(
       day.date,
-      spelling.shouted(case.name),
+      style.shouted(case.name),
       Extend {
         to: ClockTime { minute: time.minute },
-        partner: partner.map(person => spelling.shouted(person.name)),
+        partner: partner.map(person => style.shouted(person.name)),
         dry_run,
       },
     )
-    :cancel(day, case) => :cancel(day.date, spelling.shouted(case.name))
+    :cancel(day, case) => :cancel(day.date, style.shouted(case.name))
     :replace(day, case, leaver, wanted, dry_run) => :replace(
       day.date,
-      spelling.shouted(case.name),
-      spelling.shouted(leaver.name),
-      Replace { substitute: wanted.map(person => spelling.shouted(person.name)), dry_run },
+      style.shouted(case.name),
+      style.shouted(leaver.name),
+      Replace { substitute: wanted.map(person => style.shouted(person.name)), dry_run },
     )
-    :away(leave, dry_run) =>
-      :away(spelling.shouted(leave.person.name), leave.when(), Away { dry_run })
-    :back(leave) => :back(spelling.shouted(leave.person.name), leave.when())
+    :away(leave, dry_run) => :away(style.shouted(leave.person.name), leave.when(), Away { dry_run })
+    :back(leave) => :back(style.shouted(leave.person.name), leave.when())
   }
 }
 
-// Returns none if the command is refused.
-fn output_of(command: Command, folder: Path = "court") -> Text? {
+// Returns what the command prints, or none if it's refused.
+pub fn answer_to(command: Command, folder: Path = "court") -> Text? {
   run(folder, command) catch e {
     match e {
       Refusal(_) | StaffingProblem(_) => return none
@@ -403,13 +397,13 @@ fn output_of(command: Command, folder: Path = "court") -> Text? {
 }
 
 fn expect_same_sheets(model: Model) {
-  expect output_of(show_roster()) == model.people.map(person => model.listing(person)).join("")
+  expect answer_to(show_roster()) == model.people.map(person => model.listing(person)).join("")
   for day in Weekday.all {
-    expect output_of(:day(day.date, ShowDay { interpreter: none })) == model.sheets(day)
-    expect output_of(show_roster(day.date))
+    expect answer_to(:day(day.date, ShowDay { interpreter: none })) == model.sheets(day)
+    expect answer_to(show_roster(day.date))
       == model.people.map(person => model.listing_on(person, day)).join("")
     for person in Person.all {
-      expect output_of(show_day_of(person, day)) == model.sheet(person, day)
+      expect answer_to(show_day_of(person, day)) == model.sheet(person, day)
     }
   }
 }
@@ -426,7 +420,7 @@ fn Step.has_empty_span(self) -> Bool {
 fn compare(edit model: Model, step: Step) {
   if step.has_empty_span() { return }
 
-  expect output_of(command_for(step)) == model.carry_out(step)
+  expect answer_to(command_for(step)) == model.carry_out(step)
   expect_same_sheets(model)
 }
 
@@ -517,31 +511,21 @@ test "absences from a full court agree with the model" (leaves: List<(Leave, Boo
   }
 }
 
-test "of an earlier ledger's two spellings of a language, only the one that's typed is dropped" {
-  (plain, pasted) = (Spelling.plain, Spelling.with_invisible)
-  both = [plain.typed("Mam").name, pasted.typed("Mam").name]
-  _ = Ledger.open_or_create("court").hold(:add_interpreter(named("Ana"), both)).commit()
-
-  (dropped, kept) = each((plain, pasted), (pasted, plain))
-  expect output_of(:drop(plain.typed("Ana"), [dropped.shouted("Mam")]))
-    == "Ana: {kept.typed("Mam")}\n"
-}
-
 fn expect_same_but_for_spelling(plain: Command, respelled: Command) {
   printed =
-    output_of(respelled, "respelled").map(text => unicode.nfkc(text.replace("\u{200b}", "")))
-  expect printed == output_of(plain)
+    answer_to(respelled, "respelled").map(text => unicode.nfkc(text.replace("\u{200b}", "")))
+  expect printed == answer_to(plain)
 }
 
 // Two courts take the same steps, and one of them spells each step's names in any way.
-test "how a name is spelled changes nothing else" (steps: List<(Step, Spelling)>) {
-  for (step, spelling) in opening.map(step => (step, Spelling.plain)) + steps {
+test "how a name is spelled changes nothing else" (steps: List<(Step, TypingStyle)>) {
+  for (step, style) in opening.map(step => (step, TypingStyle.plain)) + steps {
     if step.has_empty_span() { continue }
-    expect_same_but_for_spelling(command_for(step), command_for(step, spelling))
+    expect_same_but_for_spelling(command_for(step), command_for(step, style))
     expect_same_but_for_spelling(show_roster(), show_roster())
     for day in Weekday.all {
       for person in Person.all {
-        expect_same_but_for_spelling(show_day_of(person, day), show_day_of(person, day, spelling))
+        expect_same_but_for_spelling(show_day_of(person, day), show_day_of(person, day, style))
       }
     }
   }

@@ -1,37 +1,24 @@
 // Tests of ledgers that hold two spellings of one name, as earlier builds allowed.
 import system { FakeDisk }
 import time { Date }
-import engine/ledger { Ledger, StorageError }
+import engine/ledger { save }
 import rules/examples { ana, hours, in_spanish, monday, named, rotation_of, tuesday }
-import rules/schedule { Change, Refusal }
-import rules/staffing { StaffingProblem }
-import ./actions { run }
+import rules/schedule
+import ./actions { answer_to, run }
 import ./arguments { ClockTime, Command, Extend, Replace, ShowDay, ShowRoster, TypedName }
 
 with Fs, Disk, FileInfo, FileControl = FakeDisk.new()
 
-// Saves a record with the spellings that it has, which a command might not.
-fn save(change: Change) { _ = Ledger.open_or_create("court").hold(change).commit() }
-
+// These save the spellings that they're given, which a command might not.
 fn save_languages(person: Str, languages: [Str]) {
-  save(:add_interpreter(named(person), languages.map(text => named(text))))
+  _ = save(:add_interpreter(named(person), languages.map(text => named(text))))
 }
 
 fn save_hearing(date: Date, name: Str, hour: Int) {
-  save(:book(date, in_spanish(name, hours(hour, hour + 1), [ana])))
+  _ = save(:book(date, in_spanish(name, hours(hour, hour + 1), [ana])))
 }
 
 fn typed(text: Str) -> TypedName { TypedName { name: named(text) } }
-
-// Returns none if the command is refused.
-fn output_of(command: Command) -> Text? {
-  run("court", command) catch e {
-    match e {
-      Refusal(_) | StaffingProblem(_) => return none
-      StorageError(problem) => fail problem
-    }
-  }
-}
 
 fn sheets_on(date: Date) -> Text { run("court", :day(date, ShowDay { interpreter: none })) }
 
@@ -43,21 +30,29 @@ test "a repeated cancel leaves the proceeding with the other spelling" {
   save_hearing(monday, "CR–7", 10)
 
   cancel = Command.cancel(monday, typed("CR–7"))
-  expect output_of(cancel)
+  expect answer_to(cancel)
     == "Canceled CR–7 (Spanish, room 4B) on 2027-01-11, 10:00-11:00, which frees Ana\n"
-  expect output_of(cancel) is none
+  expect answer_to(cancel) is none
   expect sheets_on(monday).contains("09:00-10:00  CR-7")
 }
 
 test "a repeated drop leaves the language with the other spelling" {
   save_languages("Juan", ["Spanish", "K’iche’"])
   save_languages("Rosa", ["K'iche'"])
-  expect output_of(:add(typed("Juan"), [typed("K'iche'")])) == "Juan: Spanish, K’iche’, K'iche'\n"
+  expect answer_to(:add(typed("Juan"), [typed("K'iche'")])) == "Juan: Spanish, K’iche’, K'iche'\n"
 
   drop = Command.drop(typed("Juan"), [typed("K’iche’")])
-  expect output_of(drop) == "Juan: Spanish, K'iche'\n"
-  expect output_of(drop) is none
+  expect answer_to(drop) == "Juan: Spanish, K'iche'\n"
+  expect answer_to(drop) is none
   expect roster() == "Juan: Spanish, K'iche'\nRosa: K'iche'\n"
+}
+
+test "of an earlier ledger's two spellings of a language, only the one that's typed is dropped" {
+  (plain, pasted) = ("Mam", "Mam\u{200b}")
+  save_languages("Ana", [plain, pasted])
+
+  (dropped, kept) = each((plain, pasted), (pasted, plain))
+  expect answer_to(:drop(typed("Ana"), [typed(dropped.upper_ascii())])) == "Ana: {kept}\n"
 }
 
 test "where there have been two spellings, only cancel and drop need the exact one" {
@@ -65,22 +60,22 @@ test "where there have been two spellings, only cancel and drop need the exact o
   save_languages("Ben", ["Spanish"])
   save_hearing(monday, "CR-7", 9)
   save_hearing(monday, "CR–7", 10)
-  save(:cancel(monday, named("CR–7")))
+  _ = save(:cancel(monday, named("CR–7")))
 
   other = typed("CR–7")
   longer = Extend { to: ClockTime { minute: 660 }, partner: none, dry_run: false }
   expect run("court", :extend(monday, other, longer)).starts_with("Extended CR-7")
   anyone = Replace { substitute: none, dry_run: false }
   expect run("court", :replace(monday, other, typed("Ana"), anyone)).contains("Ana in CR-7")
-  expect output_of(:cancel(monday, other)) is none
+  expect answer_to(:cancel(monday, other)) is none
 }
 
 test "a spelling isn't taken to have had another beside it because it was extended" {
   save_languages("Ana", ["Spanish"])
   save_hearing(monday, "CR-7", 9)
-  save(:cancel(monday, named("CR-7")))
+  _ = save(:cancel(monday, named("CR-7")))
   save_hearing(monday, "CR–7", 9)
-  save(:extend(monday, named("CR–7"), rotation_of(hours(9, 11), [ana])))
+  _ = save(:extend(monday, named("CR–7"), rotation_of(hours(9, 11), [ana])))
   expect run("court", :cancel(monday, typed("CR-7"))).starts_with("Canceled CR–7")
 }
 
@@ -153,11 +148,11 @@ fn compare(edit model: Model, step: Step) {
       if holder.date() is none and also is some(another) { spellings.push(another) }
       meant = spellings.filter_map(each => model.meant(holder, each))
       is_found = meant.size == spellings.size
-      expect (output_of(holder.removal(spellings)) is not none) == is_found
+      expect (answer_to(holder.removal(spellings)) is not none) == is_found
       if is_found { model.held.retain(each => not meant.has(each)) }
 
       // Whatever the first run did, a repeat is refused.
-      expect output_of(holder.removal(spellings)) is none
+      expect answer_to(holder.removal(spellings)) is none
     }
   }
 

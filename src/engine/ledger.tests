@@ -3,7 +3,8 @@ import rules/examples { ana, ben, hours, in_spanish, monday, named, rotation_of 
 
 with Fs, Disk, FileInfo, FileControl = FakeDisk.new()
 
-fn save(change: Change) -> Schedule {
+// Saves a change in the folder "court", just as it is, and returns the schedule after it.
+pub fn save(change: Change) -> Schedule {
   Ledger.open_or_create("court").hold(change).commit().schedule()
 }
 

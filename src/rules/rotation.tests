@@ -1,5 +1,4 @@
-const ana = InterpreterId(0)
-const ben = InterpreterId(1)
+import ./examples { ana, ben }
 
 fn turns_of(start: Minute, end: Minute, members: [InterpreterId]) -> List<(Int, Int, Int)>? {
   rotation = try Rotation.of(Span { start, end }, members)
