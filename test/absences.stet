@@ -4,51 +4,34 @@ import error
 import exec
 import io
 import random
-import time { Date }
-import rules/absence { Period, last_date }
-import rules/day { Proceeding }
-import rules/rotation { InterpreterId, Rotation }
+import rules/rotation { InterpreterId }
 import rules/schedule { Change }
 import rules/span { Span }
-import ./logs { named, write_log }
+import ./logs {
+  addition, booking, date_at, days, evening, for_good, interpreters, named, period,
+  proceedings_a_day, roster, write_log,
+}
 
 const marks = 30_000
-const days = 2500
-const proceedings_a_day = 100
 
 // A ledger may take this many times as long as the one without absences.
 const allowance = 6
 
-// Dates are counted in days from this Monday.
-const first_date = Date { year: 2027, month: 1, day: 11 }
-const for_good = last_date.day_number() - first_date.day_number()
-const all_day = Span { start: 0, end: 1440 }
-
-fn date_at(day: Int) -> Date { first_date.plus_days(day) else panic("the date is in range") }
-
-fn period(first: Int, last: Int, hours: Span = all_day) -> Period {
-  Period { first: date_at(first).day_number(), last: date_at(last).day_number(), hours }
-}
-
-fn roster(people: Int) -> List<Change> {
-  List.filled_by(people, at => Change.add_interpreter(named("P{at}"), [named("Spanish")]))
-}
-
 // Each of a date's proceedings has its own minute from 09:00 on, so one person can work them all.
-fn booking(day: Int, at: Int, person: Int) -> Change {
-  span = Span { start: 540 + at, end: 541 + at }
-  rotation = Rotation.of(span, [InterpreterId(person)]) else panic("the team fits")
-  (name, room, language) = (named("CR-{at}"), named("1"), named("Spanish"))
-  :book(date_at(day), Proceeding { name, room, language, rotation })
+fn minute_booking(day: Int, at: Int, person: Int) -> Change {
+  booking(day, "CR-{at}", "1", Span { start: 540 + at, end: 541 + at }, [person])
 }
 
 fn bookings_on(day: Int, people: Int) -> List<Change> {
-  List.filled_by(proceedings_a_day, at => booking(day, at, (day * proceedings_a_day + at) % people))
+  List.filled_by(
+    proceedings_a_day,
+    at => minute_booking(day, at, (day * proceedings_a_day + at) % people),
+  )
 }
 
 fn without_absences() -> List<Change> {
-  var changes = roster(300)
-  for day in 0..days { changes.append(bookings_on(day, 300)) }
+  var changes = roster(interpreters)
+  for day in 0..days { changes.append(bookings_on(day, interpreters)) }
   changes
 }
 
@@ -58,7 +41,7 @@ fn freelancers(people: Int) -> List<Change> {
   for round in 0..marks / 2 {
     (monday, person) = (round / people * 7, round % people)
     changes.push(:back(InterpreterId(person), period(monday, monday + 4)))
-    changes.push(booking(monday, person, person))
+    changes.push(minute_booking(monday, person, person))
     changes.push(:away(InterpreterId(person), period(monday + 3, for_good), []))
   }
 
@@ -84,7 +67,7 @@ type Hours = evening | any_length | one_minute
 fn Hours.draw(self, edit rng: random.Rng) -> Span {
   start = rng.between(720, 1439)
   match self {
-    :evening => Span { start: 18 * 60, end: 1440 }
+    :evening => evening
     :any_length => Span { start, end: rng.between(start + 1, 1440) }
     :one_minute => Span { start, end: start + 1 }
   }
@@ -107,10 +90,10 @@ fn mix(people: Int, dates: [Dates], hours: [Hours]) -> List<Change> {
 // All of someone's work is canceled, and then they leave and come back again and again.
 fn after_cancellations() -> List<Change> {
   var changes = without_absences()
-  (id, name) = (InterpreterId(300), named("CR-{proceedings_a_day}"))
-  changes.push(:add_interpreter(named("Leaver"), [named("Spanish")]))
+  (id, name) = (InterpreterId(interpreters), named("CR-{proceedings_a_day}"))
+  changes.push(addition(Int(id)))
   for day in 0..days {
-    changes.push(booking(day, proceedings_a_day, Int(id)))
+    changes.push(minute_booking(day, proceedings_a_day, Int(id)))
     changes.push(:cancel(date_at(day), name))
   }
 

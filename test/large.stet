@@ -1,55 +1,34 @@
 // Runs each command on ten years of a large court's bookings and absences.
 import error
 import exec
-import time { Date }
-import rules/absence { Period }
-import rules/day { Proceeding }
-import rules/rotation { InterpreterId, Rotation }
+import rules/rotation { InterpreterId }
 import rules/schedule { Change }
 import rules/span { Span }
-import ./logs { named, write_log }
+import ./logs {
+  addition, booking, days, evening, interpreters, named, period, proceedings_a_day, roster,
+  write_log,
+}
 
-const interpreters = 300
-const proceedings_a_day = 100
-const days = 2500
 const absences_a_day = 12
 
 fn ten_years() -> List<Change> {
-  var changes = List<Change>()
-  spanish = named("Spanish")
-  for at in 0..interpreters {
-    changes.push(:add_interpreter(named("Interpreter-{at}"), [spanish]))
-  }
-
+  var changes = roster(interpreters)
+  morning = Span { start: 9 * 60, end: 12 * 60 }
   for day in 0..days {
-    date = Date { year: 2027, month: 1, day: 11 }.plus_days(day) else panic("the date is in range")
-    evening = Period {
-      first: date.day_number(),
-      last: date.day_number(),
-      hours: Span { start: 18 * 60, end: 24 * 60 },
-    }
-
     for at in 0..absences_a_day {
-      changes.push(:away(InterpreterId((day * absences_a_day + at) % interpreters), evening, []))
+      leaver = InterpreterId((day * absences_a_day + at) % interpreters)
+      changes.push(:away(leaver, period(day, day, evening), []))
     }
 
     for at in 0..proceedings_a_day {
-      team = [InterpreterId(2 * at), InterpreterId(2 * at + 1)]
-      rotation = Rotation.of(Span { start: 540, end: 720 }, team) else panic("the team fits")
-      name = named("CR-{day}-{at}")
-      changes.push(:book(date, Proceeding {
-        name,
-        room: named("{at}"),
-        language: spanish,
-        rotation,
-      }))
+      changes.push(booking(day, "CR-{day}-{at}", "{at}", morning, [2 * at, 2 * at + 1]))
     }
   }
 
   // These come last, where replay has the most proceedings to check them against.
-  for at in 0..interpreters {
-    changes.push(:add_interpreter(named("Interpreter-{at}"), [named("Spansih")]))
-    changes.push(:drop_languages(InterpreterId(at), [named("Spansih")]))
+  for person in 0..interpreters {
+    changes.push(addition(person, "Spansih"))
+    changes.push(:drop_languages(InterpreterId(person), [named("Spansih")]))
   }
 
   changes
