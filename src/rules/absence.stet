@@ -1,10 +1,10 @@
-// The times that interpreters are away.
+// The times that interpreters are away. Each person's are kept in an AwayTree.
 pub module
 
 import bitset { BitSet }
 import bytes { Bytes }
 import time { Date, DayNumber }
-import ./calendar { Calendar }
+import ./away_tree { AwayTree }
 import ./rotation { InterpreterId }
 import ./span { Span }
 
@@ -28,18 +28,18 @@ pub fn Period.overlaps(self, date: Date, span: Span) -> Bool {
 
 const whole_day = Span { start: 0, end: 24 * 60 }
 
-pub type Absences { calendars: Map<InterpreterId, Calendar> }
+pub type Absences { trees: Map<InterpreterId, AwayTree> }
 
 pub fn Absences.new() -> Absences {
   claim every id: InterpreterId, date: Date, minute: Int { not result.is_away(id, date, minute) }
 
-  Absences { calendars: Map() }
+  Absences { trees: Map() }
 }
 
 pub spec fn Absences.is_away(self, id: InterpreterId, date: Date, minute: Int) -> Bool {
   whole_day.covers(minute)
-    and @calendars.get(id) is some(calendar)
-    and calendar.is_away(date.day_number(), minute)
+    and @trees.get(id) is some(tree)
+    and tree.is_away(date.day_number(), minute)
 }
 
 pub spec fn Absences.leaves_free(self, id: InterpreterId, date: Date, span: Span) -> Bool {
@@ -49,8 +49,8 @@ pub spec fn Absences.leaves_free(self, id: InterpreterId, date: Date, span: Span
 pub fn Absences.overlaps(self, id: InterpreterId, date: Date, span: Span) -> Bool {
   claim result == not @leaves_free(id, date, span)
 
-  calendar = @calendars.get(id) else return false
-  calendar.away_during(date.day_number(), span).first_from(0) is not none
+  tree = @trees.get(id) else return false
+  tree.away_during(date.day_number(), span).first_from(0) is not none
 }
 
 // The interpreter is away, or isn't, for all of the period. Every other minute is as it was.
@@ -83,8 +83,8 @@ pub fn Absences.clear(edit self, id: InterpreterId, period: Period) {
 fn Absences.mark(edit self, id: InterpreterId, period: Period, is_away: Bool) {
   claim @is_after_marking(old self, id, period, is_away)
 
-  edit calendar = @calendars.get_or_insert(id, Calendar.new())
-  calendar = calendar.marked(period.first, period.last + 1, period.hours, is_away)
+  edit tree = @trees.get_or_insert(id, AwayTree.new())
+  tree = tree.marked(period.first, period.last, period.hours, is_away)
 }
 
 // Returns the time away on a date, in order. Stretches that overlap or touch are joined.
@@ -95,8 +95,8 @@ pub fn Absences.stretches(self, id: InterpreterId, date: Date) -> List<Span> {
 
   claim every at in 1..result.size { result[at - 1].end < result[at].start }
 
-  calendar = @calendars.get(id) else return []
-  stretches_of(calendar.away_during(date.day_number(), whole_day))
+  tree = @trees.get(id) else return []
+  stretches_of(tree.away_during(date.day_number(), whole_day))
 }
 
 fn stretches_of(minutes: BitSet) -> List<Span> {

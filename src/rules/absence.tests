@@ -53,7 +53,7 @@ test "each hour is as it was last marked" (marks: List<Mark>) {
   }
 }
 
-// These go deeper into a calendar than six dates can.
+// These go deeper into an AwayTree than six dates can.
 test "after hundreds of marks, each minute is as it was last marked" {
   var rng = random.new(each(0..4)), absences = Absences.new(), marks = List<(Period, Bool)>()
   for _ in 0..300 {

@@ -2,6 +2,7 @@
 // grows with the logarithm of the number of marks, however those overlap.
 import bitset { BitSet }
 import random
+import time { DayNumber }
 import ./span { Span }
 
 // What some `away`s and `back`s do to a date's minutes. One that's in both sets is away, and one
@@ -10,13 +11,13 @@ data Marks { away: BitSet, back: BitSet }
 
 // A search tree of day numbers. A node's marks apply to all of its dates, and are later than any
 // below it, so a long period is marked without visiting the dates inside it.
-pub type Calendar { marks: Frozen<Marks>?, split: Frozen<Split>? }
+pub type AwayTree { marks: Frozen<Marks>?, split: Frozen<Split>? }
 
 // The late half begins with the day `at`. Splits with higher ranks are kept nearer the top, and a
 // rank is a hash of the day, which keeps the tree shallow. That makes it a treap.
-data Split { at: Int, rank: u64, early: Calendar, late: Calendar }
+data Split { at: Int, rank: u64, early: AwayTree, late: AwayTree }
 
-pub spec fn Calendar.is_away(self, day: Int, minute: Int) -> Bool {
+pub spec fn AwayTree.is_away(self, day: Int, minute: Int) -> Bool {
   if @marks is some(marks) and (marks.away.has(minute) or marks.back.has(minute)) {
     return marks.away.has(minute)
   }
@@ -25,19 +26,19 @@ pub spec fn Calendar.is_away(self, day: Int, minute: Int) -> Bool {
   if day < split.at { split.early.is_away(day, minute) } else { split.late.is_away(day, minute) }
 }
 
-pub fn Calendar.new() -> Calendar {
+pub fn AwayTree.new() -> AwayTree {
   claim every day: Int, minute: Int { not result.is_away(day, minute) }
 
-  Calendar { marks: none, split: none }
+  AwayTree { marks: none, split: none }
 }
 
 // Returns the minutes of the span that are away on that day.
-pub fn Calendar.away_during(self, day: Int, span: Span) -> BitSet {
+pub fn AwayTree.away_during(self, day: Int, span: Span) -> BitSet {
   claim every minute: Int {
     result.has(minute) == (span.covers(minute) and @is_away(day, minute))
   }
 
-  var away = BitSet.new(), open = span.minute_set(), node: read Calendar = self
+  var away = BitSet.new(), open = span.minute_set(), node: read AwayTree = self
   loop {
     invariant every minute: Int {
       (away.has(minute) or (open.has(minute) and node.is_away(day, minute)))
@@ -59,11 +60,17 @@ pub fn Calendar.away_during(self, day: Int, span: Span) -> BitSet {
   }
 }
 
-// Returns the calendar with these hours away, or not, on each day from `first` up to `end`.
-pub fn Calendar.marked(self, first: Int, end: Int, hours: Span, is_away: Bool) -> Calendar {
+// Returns the tree with these hours away, or not, on each day from `first` through `last`.
+pub fn AwayTree.marked(
+  self,
+  first: DayNumber,
+  last: DayNumber,
+  hours: Span,
+  is_away: Bool,
+) -> AwayTree {
   claim every day: Int, minute: Int {
     result.is_away(day, minute)
-      == if first <= day < end and hours.covers(minute) { is_away } else { @is_away(day, minute) }
+      == if first <= day <= last and hours.covers(minute) { is_away } else { @is_away(day, minute) }
   }
 
   marks = if is_away {
@@ -72,19 +79,21 @@ pub fn Calendar.marked(self, first: Int, end: Int, hours: Span, is_away: Bool) -
     Marks { away: BitSet.new(), back: hours.minute_set() }
   }
 
+  // A cut falls before its day, so the second is on the day after the last.
+  day_after = last + 1
   (before, rest) = @cut(first)
-  (during, after) = rest.cut(end)
-  joined(before, first, joined(during.under(Frozen.of(marks)), end, after))
+  (during, after) = rest.cut(day_after)
+  joined(before, first, joined(during.overlaid_with(Frozen.of(marks)), day_after, after))
 }
 
-// Returns the calendar with these marks made on all of its dates.
-fn Calendar.under(self, later: Frozen<Marks>) -> Calendar {
+// Returns the tree with these marks made on all of its dates, on top of those that it has.
+fn AwayTree.overlaid_with(self, later: Frozen<Marks>) -> AwayTree {
   claim every day: Int, minute: Int {
     result.is_away(day, minute)
       == (later.away.has(minute) or (@is_away(day, minute) and not later.back.has(minute)))
   }
 
-  earlier = @marks else return Calendar { marks: later, split: @split }
+  earlier = @marks else return AwayTree { marks: later, split: @split }
   var away = earlier.away
   away.remove_all(later.back)
   away.add_all(later.away)
@@ -96,61 +105,64 @@ fn Calendar.under(self, later: Frozen<Marks>) -> Calendar {
     back.add_all(later.back)
   }
 
-  Calendar { marks: Frozen.of(Marks { away, back }), split: @split }
+  AwayTree { marks: Frozen.of(Marks { away, back }), split: @split }
 }
 
-// Returns the top split, with this node's marks moved down to its halves.
-fn Calendar.opened(self) -> Split? {
+// Returns the top split, with this node's marks moved down to its halves, so that they can
+// be taken apart. Returns none for a leaf.
+fn AwayTree.pushed_down(self) -> Split? {
   claim if result is some(split) {
-    every day: Int, minute: Int {
-      calendar_of(split).is_away(day, minute) == @is_away(day, minute)
-    }
+    every day: Int, minute: Int { tree_of(split).is_away(day, minute) == @is_away(day, minute) }
   }
 
   split = try @split
   marks = @marks else return split.value
-  Split { ..split.value, early: split.early.under(marks), late: split.late.under(marks) }
+  Split {
+    ..split.value,
+    early: split.early.overlaid_with(marks),
+    late: split.late.overlaid_with(marks),
+  }
 }
 
-fn calendar_of(take split: Split) -> Calendar { Calendar { marks: none, split: Frozen.of(split) } }
+fn tree_of(take split: Split) -> AwayTree { AwayTree { marks: none, split: Frozen.of(split) } }
 
-// Returns a calendar for the days before `at`, and one for the rest.
-fn Calendar.cut(self, at: Int) -> (Calendar, Calendar) {
+// Returns a tree for the days before `at`, and one for the rest.
+fn AwayTree.cut(self, at: Int) -> (AwayTree, AwayTree) {
   claim every day: Int, minute: Int {
     (if day < at { result.0 } else { result.1 }).is_away(day, minute) == @is_away(day, minute)
   }
 
-  split = @opened() else return (self, self)
+  split = @pushed_down() else return (self, self)
   if at < split.at {
     (before, rest) = split.early.cut(at)
-    (before, calendar_of(Split { ..split, early: rest }))
+    (before, tree_of(Split { ..split, early: rest }))
   } else if at > split.at {
     (before, rest) = split.late.cut(at)
-    (calendar_of(Split { ..split, late: before }), rest)
+    (tree_of(Split { ..split, late: before }), rest)
   } else {
     (split.early, split.late)
   }
 }
 
-fn Calendar.rank(self) -> u64 { @split?.rank else 0 }
+fn AwayTree.rank(self) -> u64 { @split?.rank else 0 }
 
 fn rank_of(at: Int) -> u64 {
   var rng = random.new(at)
   rng.next()
 }
 
-// Returns a calendar that's like the early one before `at`, and like the late one from then on.
-fn joined(early: Calendar, at: Int, late: Calendar) -> Calendar {
+// Returns a tree that's like the early one before `at`, and like the late one from then on.
+fn joined(early: AwayTree, at: Int, late: AwayTree) -> AwayTree {
   claim every day: Int, minute: Int {
     result.is_away(day, minute) == (if day < at { early } else { late }).is_away(day, minute)
   }
 
   rank = rank_of(at)
-  if early.rank() > max(rank, late.rank()) and early.opened() is some(top) and top.at < at {
-    calendar_of(Split { ..top, late: joined(top.late, at, late) })
-  } else if late.rank() > rank and late.opened() is some(top) and top.at > at {
-    calendar_of(Split { ..top, early: joined(early, at, top.early) })
+  if early.rank() > max(rank, late.rank()) and early.pushed_down() is some(top) and top.at < at {
+    tree_of(Split { ..top, late: joined(top.late, at, late) })
+  } else if late.rank() > rank and late.pushed_down() is some(top) and top.at > at {
+    tree_of(Split { ..top, early: joined(early, at, top.early) })
   } else {
-    calendar_of(Split { at, rank, early, late })
+    tree_of(Split { at, rank, early, late })
   }
 }
