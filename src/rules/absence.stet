@@ -68,19 +68,8 @@ pub spec fn Absences.is_after_marking(
   }
 }
 
-pub fn Absences.add(edit self, id: InterpreterId, period: Period) {
-  claim @is_after_marking(old self, id, period, is_away: true)
-
-  @mark(id, period, is_away: true)
-}
-
-pub fn Absences.clear(edit self, id: InterpreterId, period: Period) {
-  claim @is_after_marking(old self, id, period, is_away: false)
-
-  @mark(id, period, is_away: false)
-}
-
-fn Absences.mark(edit self, id: InterpreterId, period: Period, is_away: Bool) {
+// Marks the interpreter away for the period, or back.
+pub fn Absences.mark(edit self, id: InterpreterId, period: Period, is_away: Bool) {
   claim @is_after_marking(old self, id, period, is_away)
 
   edit tree = @trees.get_or_insert(id, AwayTree.new())

@@ -4,7 +4,7 @@ import ./examples { ana, ben, hours, monday, period_of, tuesday }
 test "stretches that overlap or touch are joined" {
   var absences = Absences.new()
   for span in [hours(13, 24), hours(9, 10), hours(14, 15), hours(8, 9)] {
-    absences.add(ana, period_of(monday, monday, span))
+    absences.mark(ana, period_of(monday, monday, span), is_away: true)
   }
 
   expect absences.stretches(ana, monday) == [hours(8, 10), hours(13, 24)]
@@ -13,8 +13,8 @@ test "stretches that overlap or touch are joined" {
 
 test "an hour can be cleared from the middle of an absence that never ends" {
   var absences = Absences.new()
-  absences.add(ana, period_of(monday, last_date, hours(0, 24)))
-  absences.clear(ana, period_of(tuesday, tuesday, hours(9, 10)))
+  absences.mark(ana, period_of(monday, last_date, hours(0, 24)), is_away: true)
+  absences.mark(ana, period_of(tuesday, tuesday, hours(9, 10)), is_away: false)
 
   expect absences.stretches(ana, tuesday) == [hours(0, 9), hours(10, 24)]
   expect absences.stretches(ana, each(monday, last_date)) == [hours(0, 24)]
@@ -37,7 +37,7 @@ test "each hour is as it was last marked" (marks: List<Mark>) {
     (first, last) = in_order(mark.dates)
     (from, through) = in_order(mark.hours)
     period = period_of(date_at(first), date_at(last), hours(from, through + 1))
-    if mark.is_away { absences.add(ana, period) } else { absences.clear(ana, period) }
+    absences.mark(ana, period, mark.is_away)
     for day in first..=last {
       for hour in from..=through { grid[day][hour] = mark.is_away }
     }
@@ -61,7 +61,7 @@ test "after hundreds of marks, each minute is as it was last marked" {
     last = if rng.chance(0.1) { last_date } else { first.plus_days(rng.below(20)) else last_date }
     period = period_of(first, last, Span { start, end: rng.between(start + 1, 1440) })
     is_away = rng.chance(0.5)
-    if is_away { absences.add(ana, period) } else { absences.clear(ana, period) }
+    absences.mark(ana, period, is_away)
     marks.push((period, is_away))
   }
 

@@ -18,7 +18,7 @@ pub fn Schedule.apply(edit self, change: Change) fails Refusal {
     :cancel(date, name) => if edit @days.get(date) is some(day) { day.remove(name) }
     :replace(leaver, hand_over) => @hand_over(leaver, hand_over)
     :away(leaver, period, hand_overs) => @send_away(leaver, period, hand_overs)
-    :back(id, period) => @absences.clear(id, period)
+    :back(id, period) => @absences.mark(id, period, is_away: false)
     :drop_languages(id, languages) => @drop_languages(id, languages)
   }
 }
@@ -85,7 +85,7 @@ fn Schedule.send_away(
     no_work_is_left(start, self, leaver, period, hand_overs, date, proceeding)
   }
 
-  @absences.add(leaver, period)
+  @absences.mark(leaver, period, is_away: true)
   @agenda.clear(leaver, period)
 }
 
