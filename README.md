@@ -154,7 +154,7 @@ The *schedule* is all that the ledger knows: the roster, the proceedings and the
 Each record is checked against its checksum and the rules whenever it's replayed. One that can't be decoded, or that breaks a rule, stops the ledger from opening.
 
 ## The code
-- src/rules has the rotations, the roster, the absences and the schedule, and does no input or output. Its away tree and agenda keep the replay of absences quick, and its name history remembers what `cancel` and `drop` have removed.
+- src/rules has the rotations, the roster, the absences and the schedule, and does no input or output. Its away tree and work index keep the replay of absences quick, and its name history remembers what `cancel` and `drop` have removed.
 - src/engine has the log, its replay, and the `Booking` that must be committed or canceled before a day can be printed.
 - src/command has the command line and the text that it prints.
 

@@ -6,13 +6,13 @@ part schedule/queries, schedule/refusals, schedule/meaning, schedule/applying, s
 import bytes { Bytes }
 import time { Date }
 import ./absence { Absences, Period }
-import ./agenda { Agenda }
 import ./day { Day, Proceeding }
 import ./name { Name }
 import ./resolve
 import ./roster { Roster }
 import ./rotation { InterpreterId, Rotation }
 import ./span { Span }
+import ./work_index { WorkIndex }
 
 // Gives someone's place in a proceeding to a substitute.
 pub data HandOver { date: Date, name: Name, substitute: InterpreterId }
@@ -51,7 +51,7 @@ pub type Schedule {
   pub readonly roster: Roster,
   pub readonly absences: Absences,
   days: Map<Date, Day>,
-  agenda: Agenda,
+  work_index: WorkIndex,
 }
   // Everyone who is assigned speaks the proceeding's language.
   claim every _, day in @days {
@@ -71,15 +71,20 @@ pub type Schedule {
     }
   }
 
-  // The agenda misses nobody's work.
+  // The index misses nobody's work.
   claim every date, day in @days {
     every _, proceeding in day.proceedings {
       every member in proceeding.rotation.team.members() {
-        @agenda.has(member, date, proceeding.rotation.span)
+        @work_index.has(member, date, proceeding.rotation.span)
       }
     }
   }
 
 pub fn Schedule.new() -> Schedule {
-  Schedule { roster: Roster.new(), absences: Absences.new(), days: Map(), agenda: Agenda.new() }
+  Schedule {
+    roster: Roster.new(),
+    absences: Absences.new(),
+    days: Map(),
+    work_index: WorkIndex.new(),
+  }
 }

@@ -11,10 +11,11 @@ pub fn Schedule.apply(edit self, change: Change) fails Refusal {
   match change {
     :add_interpreter(name, languages) => @roster.add(name, languages)
     :book(date, proceeding) => {
-      @agenda.add_team(date, proceeding.rotation)
+      @work_index.add_team(date, proceeding.rotation)
       @days.get_or_insert(date, Day.new()).put(proceeding)
     }
     :extend(date, name, rotation) => @extend(date, name, rotation)
+    // The work stays in the index, where it changes no answer, until an absence covers it.
     :cancel(date, name) => if edit @days.get(date) is some(day) { day.remove(name) }
     :replace(leaver, hand_over) => @hand_over(leaver, hand_over)
     :away(leaver, period, hand_overs) => @send_away(leaver, period, hand_overs)
@@ -27,7 +28,7 @@ fn Schedule.extend(edit self, date: Date, name: Name, rotation: Rotation) {
   proved require @refusal(:extend(date, name, rotation)) is none
   claim @is_after(old self, :extend(date, name, rotation))
 
-  @agenda.add_team(date, rotation)
+  @work_index.add_team(date, rotation)
   @set_rotation(date, name, rotation)
 }
 
@@ -38,14 +39,14 @@ fn Schedule.hand_over(edit self, leaver: InterpreterId, hand_over: HandOver) {
   HandOver { date, name, substitute } = hand_over
   existing = @find(date, name) else panic("an unknown proceeding is refused")
   rotation = existing.rotation.handed_over(leaver, substitute)
-  @agenda.add(substitute, date, rotation.span)
+  @work_index.add(substitute, date, rotation.span)
   @set_rotation(date, name, rotation)
 }
 
 fn Schedule.set_rotation(edit self, date: Date, name: Name, rotation: Rotation) {
   proved require @find(date, name) is some(was) and every member in rotation.team.members() {
     @can_work(member, date, name, was.language, rotation.span)
-      and @agenda.has(member, date, rotation.span)
+      and @work_index.has(member, date, rotation.span)
   }
 
   edit day = @days.get(date) else panic("an unknown proceeding is refused")
@@ -86,7 +87,10 @@ fn Schedule.send_away(
   }
 
   @absences.mark(leaver, period, is_away: true)
-  @agenda.clear(leaver, period)
+
+  // The leaver has no work left in the period, so all that the index has there is stale. Unless
+  // it's cleared, each later absence would look at those dates again, which makes replay slow.
+  @work_index.clear(leaver, period)
 }
 
 // The leaver's proceedings don't overlap, so taking over one keeps nobody from another.

@@ -85,7 +85,7 @@ fn Schedule.dates_in(self, id: InterpreterId, period: Period) -> List<Date> {
     every earlier in 0..later { result[earlier].is_before(result[later]) }
   }
 
-  dates = @agenda.dates_during(id, period).keys()
+  dates = @work_index.dates_during(id, period).keys()
   prove dates.all_distinct(date => date)
   sorted = dates.sorted_by(date => date.day_number())
   prove sorted.all_distinct(date => date)

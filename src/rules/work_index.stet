@@ -1,5 +1,6 @@
 // An index of when each interpreter may have work, so that an absence needn't look through
-// everyone's proceedings. It can list work that has since gone, until an absence covers that time.
+// everyone's proceedings. It never misses any work, but may list some that has since gone, so a
+// caller has to look in the schedule for what's really there.
 import bitset { BitSet }
 import time { Date, DayNumber }
 import ./absence { Period }
@@ -8,7 +9,8 @@ import ./span { Span }
 
 const days_a_page = 64
 
-// There's one for each member of each team, so its numbers are narrow.
+// When one proceeding needs someone. There's one for each member of each team, so its numbers are
+// narrow.
 data Slot { day: i32, start: u16, end: u16 }
 
 fn slot_of(date: Date, span: Span) -> Slot {
@@ -21,7 +23,9 @@ fn Slot.is_during(self, period: Period) -> Bool {
   period.first <= @day <= period.last and @is_at(period.hours)
 }
 
-// The minutes let an absence pass over a page if it's only for other hours.
+// One interpreter's slots on a run of `days_a_page` dates, so that a search can pass over many at
+// once. It skips a page that's for other dates, and `minutes`, which has each time of day that any
+// slot covers, lets it skip one that's only for other hours.
 type Page { slots: List<Slot>, minutes: BitSet }
   claim every slot in @slots {
     slot.start < slot.end and every minute in slot.start..slot.end { @minutes.has(minute) }
@@ -73,23 +77,24 @@ fn Page.clear(edit self, period: Period) {
 
 fn page_of(day: DayNumber) -> Int { day.floor_div(days_a_page) }
 
-pub type Agenda { pages: Map<InterpreterId, Map<Int, Page>> }
+// Each interpreter's pages, by the numbers that `page_of` gives.
+pub type WorkIndex { pages: Map<InterpreterId, Map<Int, Page>> }
 
-pub fn Agenda.new() -> Agenda { Agenda { pages: Map() } }
+pub fn WorkIndex.new() -> WorkIndex { WorkIndex { pages: Map() } }
 
-pub spec fn Agenda.has(self, id: InterpreterId, date: Date, span: Span) -> Bool {
+pub spec fn WorkIndex.has(self, id: InterpreterId, date: Date, span: Span) -> Bool {
   @pages.get(id) is some(pages)
     and pages.get(page_of(date.day_number())) is some(page)
     and page.slots.has(slot_of(date, span))
 }
 
-pub spec fn Agenda.has_all_of(self, other: Agenda) -> Bool {
+pub spec fn WorkIndex.has_all_of(self, other: WorkIndex) -> Bool {
   every id: InterpreterId, date: Date, span: Span {
     if other.has(id, date, span) { @has(id, date, span) }
   }
 }
 
-pub fn Agenda.add(edit self, id: InterpreterId, date: Date, span: Span) {
+pub fn WorkIndex.add(edit self, id: InterpreterId, date: Date, span: Span) {
   claim @has(id, date, span)
   claim @has_all_of(old self)
 
@@ -99,7 +104,7 @@ pub fn Agenda.add(edit self, id: InterpreterId, date: Date, span: Span) {
     .add(slot_of(date, span))
 }
 
-pub fn Agenda.add_team(edit self, date: Date, rotation: Rotation) {
+pub fn WorkIndex.add_team(edit self, date: Date, rotation: Rotation) {
   claim every member in rotation.team.members() { @has(member, date, rotation.span) }
   claim @has_all_of(old self)
 
@@ -107,7 +112,7 @@ pub fn Agenda.add_team(edit self, date: Date, rotation: Rotation) {
 }
 
 // Returns the dates on which the interpreter may have work in the period.
-pub fn Agenda.dates_during(self, id: InterpreterId, period: Period) -> Set<Date> {
+pub fn WorkIndex.dates_during(self, id: InterpreterId, period: Period) -> Set<Date> {
   claim every date: Date {
     if result.has(date) { period.has_date(date) }
   }
@@ -137,7 +142,7 @@ pub fn Agenda.dates_during(self, id: InterpreterId, period: Period) -> Set<Date>
 }
 
 // Forgets the interpreter's work in the period.
-pub fn Agenda.clear(edit self, id: InterpreterId, period: Period) {
+pub fn WorkIndex.clear(edit self, id: InterpreterId, period: Period) {
   claim every other: InterpreterId, date: Date, span: Span {
     if (old self).has(other, date, span) {
       @has(other, date, span) or (other == id and period.overlaps(date, span))
