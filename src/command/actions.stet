@@ -75,7 +75,7 @@ fn book(folder: Path, date: Date, typed: Name, options: Book) -> Text {
     return sheets.proposal(booking.cancel().schedule().roster, date, proceeding)
   }
 
-  "Booked " + sheets.rotation(booking.commit().schedule(), date, name)
+  sheets.booking(booking.commit().schedule(), date, name)
 }
 
 fn extend(folder: Path, date: Date, typed: Name, options: Extend) -> Text {
@@ -89,7 +89,7 @@ fn extend(folder: Path, date: Date, typed: Name, options: Extend) -> Text {
     return sheets.proposal(booking.cancel().schedule().roster, date, proceeding)
   }
 
-  "Extended " + sheets.rotation(booking.commit().schedule(), date, name)
+  sheets.extension(booking.commit().schedule(), date, name)
 }
 
 fn cancel(folder: Path, date: Date, typed: Name) -> Text {
@@ -121,24 +121,20 @@ fn away(folder: Path, who: Name, when: When, options: Away) -> Text {
   ledger = Ledger.open(folder)
   leaver = interpreter_named(ledger.schedule(), who)
   hand_overs = plan_absence(ledger.schedule(), leaver, when.period())
-  first_line = "{ledger.schedule().roster.get(leaver).name.text} is away {when}\n"
 
   booking = ledger.hold(:away(leaver, when.period(), hand_overs))
   if options.dry_run {
-    unchanged = booking.cancel()
-    lines = hand_overs.map(each => sheets.proposed_hand_over(unchanged.schedule(), leaver, each))
-    return "Not saved: " + first_line + lines.join("")
+    return sheets.proposed_absence(booking.cancel().schedule(), leaver, when, hand_overs)
   }
 
-  saved = booking.commit()
-  first_line + hand_overs.map(each => sheets.hand_over(saved.schedule(), leaver, each)).join("")
+  sheets.absence(booking.commit().schedule(), leaver, when, hand_overs)
 }
 
 fn back(folder: Path, who: Name, when: When) -> Text {
   ledger = Ledger.open(folder)
   id = interpreter_named(ledger.schedule(), who)
   saved = ledger.hold(:back(id, when.period())).commit()
-  "{saved.schedule().roster.get(id).name.text} is back {when}\n"
+  sheets.back_line(saved.schedule(), id, when)
 }
 
 fn show_day(folder: Path, date: Date, only: Name?) -> Text {

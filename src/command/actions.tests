@@ -4,7 +4,8 @@ import system { FakeDisk }
 import unicode
 import rules/examples { monday, named, tuesday }
 import rules/span { Minute }
-import ./arguments { ClockTime, ShowDay, ShowRoster, TypedName }
+import ./arguments { ShowDay, ShowRoster, TypedName }
+import ./clock_time { ClockTime }
 
 with Fs, Disk, FileInfo, FileControl = FakeDisk.new()
 

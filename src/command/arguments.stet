@@ -5,8 +5,8 @@ import cli
 import time { Date }
 import rules/absence { Period, last_date }
 import rules/name { Name }
-import rules/span { Minute, Span }
-import ./sheets
+import rules/span { Span }
+import ./clock_time { ClockTime }
 
 // Keeps a courthouse's interpreter assignments.
 pub data Arguments {
@@ -87,20 +87,6 @@ pub fn When.period(self) -> Period {
   Period { first: @date.day_number(), last: last.day_number(), hours }
 }
 
-pub When is Shown {
-  fn text(self) -> Text {
-    dates = if @for_good {
-      "from {@date} for good"
-    } else if @until is some(last) and last != @date {
-      "from {@date} to {last}"
-    } else {
-      "on {@date}"
-    }
-
-    "{dates}, {sheets.times(@period().hours)}"
-  }
-}
-
 pub data Away {
   dry_run: Bool,  // say who would take over, and change nothing
 }
@@ -131,34 +117,4 @@ pub TypedName is FromText {
   misfit = "can't be blank, or have control characters"
 
   fn read(text: Str) -> TypedName? { TypedName { name: try Name.of(text) } }
-}
-
-pub data ClockTime { minute: Minute }
-
-pub ClockTime is Shown {
-  fn text(self) -> Text { sheets.clock_time(@minute) }
-}
-
-// The hour needs both digits, so that 2:00 can't book the night for someone who meant 14:00.
-pub ClockTime is FromText {
-  misfit = "has to be HH:MM, from 00:00 to 24:00"
-
-  fn read(text: Str) -> ClockTime? {
-    (hour_digits, some(minute_digits)) = text.cut(':') else return none
-    if hour_digits.size != 2 or minute_digits.size != 2 { return none }
-    hour = try hour_digits.parse_digits(10)
-    minute = try minute_digits.parse_digits(10)
-    if hour > 24 or minute > 59 { return none }
-    ClockTime { minute: try Minute.of(hour * 60 + minute) }
-  }
-}
-
-test "every time of day reads back" {
-  for minute in 0..=1440 {
-    expect ClockTime.read(sheets.clock_time(minute))?.minute == minute
-  }
-}
-
-test "other times are refused" {
-  expect ClockTime.read(each("", "9:00", "0900", "09:60", "24:01", "+9:00", "09:00:00")) is none
 }

@@ -1,17 +1,17 @@
-// The text that the commands print.
+// All that a command prints when it succeeds. messages.stet has the reasons for failing.
 import time { Date }
 import rules/day { Proceeding }
 import rules/name { Name }
 import rules/roster { Interpreter, Roster }
 import rules/rotation { InterpreterId }
 import rules/schedule { HandOver, Schedule }
-import rules/span { Minute, Span }
+import rules/span { Span }
+import ./arguments { When }
+import ./clock_time { ClockTime }
 
-pub fn clock_time(minute: Minute) -> Text {
-  "{(minute / 60).zero_pad(2)}:{(minute % 60).zero_pad(2)}"
+pub fn times(span: Span) -> Text {
+  "{ClockTime { minute: span.start }}-{ClockTime { minute: span.end }}"
 }
-
-pub fn times(span: Span) -> Text { "{clock_time(span.start)}-{clock_time(span.end)}" }
 
 pub fn all_times(spans: [Span]) -> Text { spans.map(span => times(span)).join(", ") }
 
@@ -56,7 +56,7 @@ pub fn cancellation(listed: Roster, date: Date, proceeding: Proceeding) -> Text 
 }
 
 // Lists all the turns of a proceeding that is in the schedule.
-pub fn rotation(schedule: Schedule, date: Date, name: Name) -> Text {
+fn rotation(schedule: Schedule, date: Date, name: Name) -> Text {
   proceeding = schedule.find(date, name) else panic("the proceeding is booked")
   var text = "{heading(date, proceeding)}\n"
   for turn in proceeding.rotation.turns() {
@@ -64,6 +64,14 @@ pub fn rotation(schedule: Schedule, date: Date, name: Name) -> Text {
   }
 
   text
+}
+
+pub fn booking(schedule: Schedule, date: Date, name: Name) -> Text {
+  "Booked " + rotation(schedule, date, name)
+}
+
+pub fn extension(schedule: Schedule, date: Date, name: Name) -> Text {
+  "Extended " + rotation(schedule, date, name)
 }
 
 fn replaces(listed: Roster, leaver: InterpreterId, substitute: InterpreterId) -> Text {
@@ -80,6 +88,41 @@ pub fn proposed_hand_over(schedule: Schedule, leaver: InterpreterId, planned: Ha
 // The schedule has to be the one after the hand-over.
 pub fn hand_over(schedule: Schedule, leaver: InterpreterId, done: HandOver) -> Text {
   replaces(schedule.roster, leaver, done.substitute) + rotation(schedule, done.date, done.name)
+}
+
+fn dates_and_hours(when: When) -> Text {
+  dates = if when.for_good {
+    "from {when.date} for good"
+  } else if when.until is some(last) and last != when.date {
+    "from {when.date} to {last}"
+  } else {
+    "on {when.date}"
+  }
+
+  "{dates}, {times(when.period().hours)}"
+}
+
+fn away_line(schedule: Schedule, leaver: InterpreterId, when: When) -> Text {
+  "{schedule.roster.get(leaver).name.text} is away {dates_and_hours(when)}\n"
+}
+
+pub fn proposed_absence(
+  schedule: Schedule,
+  leaver: InterpreterId,
+  when: When,
+  planned: [HandOver],
+) -> Text {
+  lines = planned.map(each => proposed_hand_over(schedule, leaver, each))
+  "Not saved: " + away_line(schedule, leaver, when) + lines.join("")
+}
+
+// The schedule has to be the one after the hand-overs.
+pub fn absence(schedule: Schedule, leaver: InterpreterId, when: When, done: [HandOver]) -> Text {
+  away_line(schedule, leaver, when) + done.map(each => hand_over(schedule, leaver, each)).join("")
+}
+
+pub fn back_line(schedule: Schedule, id: InterpreterId, when: When) -> Text {
+  "{schedule.roster.get(id).name.text} is back {dates_and_hours(when)}\n"
 }
 
 // Returns a sheet for each interpreter who has work, in the roster's order.

@@ -5,7 +5,8 @@ import engine/ledger { save }
 import rules/examples { ana, hours, in_spanish, monday, named, rotation_of, tuesday }
 import rules/schedule
 import ./actions { answer_to, run }
-import ./arguments { ClockTime, Command, Extend, Replace, ShowDay, ShowRoster, TypedName }
+import ./arguments { Command, Extend, Replace, ShowDay, ShowRoster, TypedName }
+import ./clock_time { ClockTime }
 
 with Fs, Disk, FileInfo, FileControl = FakeDisk.new()
 
