@@ -34,7 +34,7 @@ pub fn run(folder: Path, command: Command) -> Text fails Refusal | StaffingProbl
   match command {
     :add(typed, languages) => add(folder, typed.name, languages.map(language => language.name))
     :drop(who, languages) => drop(folder, who.name, languages.map(language => language.name))
-    :interpreters(options) => sheets.roster(Ledger.open(folder).schedule(), options.on)
+    :interpreters(options) => sheets.roster_lines(Ledger.open(folder).schedule(), options.on)
     :book(date, typed, options) => book(folder, date, typed.name, options)
     :extend(date, typed, options) => extend(folder, date, typed.name, options)
     :cancel(date, typed) => cancel(folder, date, typed.name)
@@ -51,7 +51,7 @@ fn add(folder: Path, typed: Name, spoken: [Name]) -> Text {
   languages = resolve.languages_to_add(ledger.schedule().roster, spoken)
   saved = ledger.hold(:add_interpreter(name, languages)).commit()
   id = resolve.interpreter(saved.schedule().roster, name) else panic("they were just added")
-  sheets.interpreter(saved.schedule().roster.get(id))
+  sheets.roster_line(saved.schedule().roster.get(id))
 }
 
 fn drop(folder: Path, who: Name, spoken: [Name]) -> Text {
@@ -59,7 +59,7 @@ fn drop(folder: Path, who: Name, spoken: [Name]) -> Text {
   id = interpreter_named(ledger.schedule(), who)
   languages = spoken.map(typed => resolve.language_to_drop(ledger.schedule().roster, id, typed))
   saved = ledger.hold(:drop_languages(id, languages)).commit()
-  sheets.interpreter(saved.schedule().roster.get(id))
+  sheets.roster_line(saved.schedule().roster.get(id))
 }
 
 fn book(folder: Path, date: Date, typed: Name, options: Book) -> Text {
@@ -139,6 +139,6 @@ fn back(folder: Path, who: Name, when: When) -> Text {
 
 fn show_day(folder: Path, date: Date, only: Name?) -> Text {
   ledger = Ledger.open(folder)
-  name = only else return sheets.whole_day(ledger.schedule(), date)
-  sheets.one_day(ledger.schedule(), date, interpreter_named(ledger.schedule(), name))
+  name = only else return sheets.all_sheets(ledger.schedule(), date)
+  sheets.one_sheet(ledger.schedule(), date, interpreter_named(ledger.schedule(), name))
 }

@@ -15,25 +15,25 @@ pub fn times(span: Span) -> Text {
 
 pub fn all_times(spans: [Span]) -> Text { spans.map(span => times(span)).join(", ") }
 
-pub fn interpreter(listed: Interpreter, away: [Span] = []) -> Text {
-  languages = listed.languages.map(language => language.text).join(", ")
+pub fn roster_line(interpreter: Interpreter, away: [Span] = []) -> Text {
+  languages = interpreter.languages.map(language => language.text).join(", ")
   note = if away.is_empty() { "" } else { " (away {all_times(away)})" }
-  "{listed.name.text}: {languages}{note}\n"
+  "{interpreter.name.text}: {languages}{note}\n"
 }
 
 // Given a date, this says who is away then.
-pub fn roster(schedule: Schedule, on: Date?) -> Text {
+pub fn roster_lines(schedule: Schedule, on: Date?) -> Text {
   var text = ""
-  for at, listed in schedule.roster.interpreters {
+  for at, interpreter in schedule.roster.interpreters {
     away = on.map(date => schedule.absences.stretches(InterpreterId(at), date)) else []
-    text.add(interpreter(listed, away))
+    text.add(roster_line(interpreter, away))
   }
 
   text
 }
 
-fn names(listed: Roster, ids: [InterpreterId]) -> Text {
-  ids.map(id => listed.get(id).name.text).join(" and ")
+fn names(roster: Roster, ids: [InterpreterId]) -> Text {
+  ids.map(id => roster.get(id).name.text).join(" and ")
 }
 
 fn title(proceeding: Proceeding) -> Text {
@@ -45,13 +45,13 @@ pub fn heading(date: Date, proceeding: Proceeding) -> Text {
 }
 
 // This leaves out the turns, so that it can't be handed out in place of a saved rotation.
-pub fn proposal(listed: Roster, date: Date, proceeding: Proceeding) -> Text {
-  team = names(listed, proceeding.rotation.team.members())
+pub fn proposal(roster: Roster, date: Date, proceeding: Proceeding) -> Text {
+  team = names(roster, proceeding.rotation.team.members())
   "Not saved: {team} could take {heading(date, proceeding)}\n"
 }
 
-pub fn cancellation(listed: Roster, date: Date, proceeding: Proceeding) -> Text {
-  team = names(listed, proceeding.rotation.team.members())
+pub fn cancellation(roster: Roster, date: Date, proceeding: Proceeding) -> Text {
+  team = names(roster, proceeding.rotation.team.members())
   "Canceled {heading(date, proceeding)}, which frees {team}\n"
 }
 
@@ -74,8 +74,8 @@ pub fn extension(schedule: Schedule, date: Date, name: Name) -> Text {
   "Extended " + rotation(schedule, date, name)
 }
 
-fn replaces(listed: Roster, leaver: InterpreterId, substitute: InterpreterId) -> Text {
-  "{listed.get(substitute).name.text} replaces {listed.get(leaver).name.text} in "
+fn replaces(roster: Roster, leaver: InterpreterId, substitute: InterpreterId) -> Text {
+  "{roster.get(substitute).name.text} replaces {roster.get(leaver).name.text} in "
 }
 
 // Like `proposal`, this leaves out the turns.
@@ -126,7 +126,7 @@ pub fn back_line(schedule: Schedule, id: InterpreterId, when: When) -> Text {
 }
 
 // Returns a sheet for each interpreter who has work, in the roster's order.
-pub fn whole_day(schedule: Schedule, date: Date) -> Text {
+pub fn all_sheets(schedule: Schedule, date: Date) -> Text {
   proceedings = schedule.day(date).in_order()
   if proceedings.is_empty() { return "Nothing is booked on {date}\n" }
 
@@ -135,7 +135,8 @@ pub fn whole_day(schedule: Schedule, date: Date) -> Text {
   ids.map(id => sheet(schedule, date, proceedings, id)).join("\n")
 }
 
-pub fn one_day(schedule: Schedule, date: Date, id: InterpreterId) -> Text {
+// Returns one interpreter's sheet, even if they have no work.
+pub fn one_sheet(schedule: Schedule, date: Date, id: InterpreterId) -> Text {
   sheet(schedule, date, schedule.day(date).in_order(), id)
 }
 
@@ -151,9 +152,9 @@ fn sheet(schedule: Schedule, date: Date, proceedings: [Proceeding], id: Interpre
   text
 }
 
-fn assignment(listed: Roster, proceeding: Proceeding, id: InterpreterId) -> Text {
+fn assignment(roster: Roster, proceeding: Proceeding, id: InterpreterId) -> Text {
   partners = proceeding.rotation.team.members().filter(member => member != id)
-  company = if partners.is_empty() { "alone" } else { "with {names(listed, partners)}" }
+  company = if partners.is_empty() { "alone" } else { "with {names(roster, partners)}" }
   var text = "  {times(proceeding.rotation.span)}  {title(proceeding)}, {company}\n"
   for turn in proceeding.rotation.turns() {
     if turn.interpreter == id { text.add("    turn {times(turn.span)}\n") }
