@@ -49,6 +49,13 @@ fn Schedule.set_rotation(edit self, date: Date, name: Name, rotation: Rotation) 
       and @work_index.has(member, date, rotation.span)
   }
 
+  claim (old self).find(date, name) is some(was)
+    and @find(date, name) == Proceeding { ..was, rotation }
+  claim every its_date: Date, its_name: Name {
+    (its_date == date and its_name.key == name.key)
+      or @find(its_date, its_name) == (old self).find(its_date, its_name)
+  }
+
   edit day = @days.get(date) else panic("an unknown proceeding is refused")
   existing = day.proceedings.get(name.key) else panic("an unknown proceeding is refused")
   day.put(Proceeding { ..existing, rotation })
