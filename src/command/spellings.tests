@@ -3,7 +3,6 @@ import system { FakeDisk }
 import time { Date }
 import engine/ledger { save }
 import rules/examples { ana, hours, in_spanish, monday, named, rotation_of, tuesday }
-import rules/schedule
 import ./actions { answer_to, run }
 import ./arguments { Command, Extend, Replace, ShowDay, ShowRoster, TypedName }
 import ./clock_time { ClockTime }

@@ -108,8 +108,8 @@ fn AwayTree.overlaid_with(self, later: Frozen<Marks>) -> AwayTree {
   AwayTree { marks: Frozen.of(Marks { away, back }), split: @split }
 }
 
-// Returns the top split, with this node's marks moved down to its halves, so that they can
-// be taken apart. Returns none for a leaf.
+// Returns the top split, with this node's marks moved down to its halves, so that the halves
+// can be taken apart. Returns none for a leaf.
 fn AwayTree.pushed_down(self) -> Split? {
   claim if result is some(split) {
     every day: Int, minute: Int { tree_of(split).is_away(day, minute) == @is_away(day, minute) }

@@ -1,5 +1,5 @@
-// Finds the interpreter, language or proceeding that a typed name means. This is the only place
-// that looks for a loose match. The schedule and its replay go by exact keys.
+// Finds the interpreter, language or proceeding that a typed name means. A command does that
+// once, here, and from then on the schedule and its replay go by exact keys.
 pub module
 
 import ./day { Day }
